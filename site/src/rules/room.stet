@@ -1,0 +1,106 @@
+// How yawns spread around the table, a beat at a time.
+import ./nations { Delegate, Nation, Person }
+
+// One delegate's yawn, from the beat when it's caught to the beat when immunity has worn off.
+pub data Bout { nation: Nation, source: Person, caught: Int, starts: Int, ends: Int, recovers: Int }
+
+pub fn Bout.is_stretching(self, beat: Int) -> Bool { @starts <= beat < @ends }
+
+// From catching a yawn until they recover, a delegate can't catch another.
+pub fn Bout.covers(self, beat: Int) -> Bool { @caught <= beat < @recovers }
+
+spec fn keeps_personal_time(bout: Bout) -> Bool {
+  bout.starts == bout.caught + bout.nation.delay
+    and bout.ends == bout.starts + bout.nation.stretch
+    and bout.recovers == bout.ends + bout.nation.immunity
+}
+
+fn is_yawning(yawns: [Int], bouts: [Bout], person: Person, beat: Int) -> Bool {
+  match person {
+    :clerk => yawns.has(beat)
+    :delegate(nation) => bouts.any(bout => bout.nation == nation and bout.is_stretching(beat))
+  }
+}
+
+fn is_occupied(bouts: [Bout], nation: Nation, beat: Int) -> Bool {
+  bouts.any(bout => bout.nation == nation and bout.covers(beat))
+}
+
+// A room remembers every yawn so far, so its claims are about its whole history. `yawns` has the
+// beats when the clerk yawned.
+pub type Room {
+  pub readonly delegates: List<Delegate>,
+  pub readonly beat: Int,
+  pub readonly yawns: List<Int>,
+  pub readonly bouts: List<Bout>,
+}
+  claim every bout in @bouts { bout.caught < @beat and keeps_personal_time(bout) }
+  // A yawn is caught only from someone who is in view, and who is yawning at that moment.
+  claim every bout in @bouts {
+    @delegates.any(it => it.nation == bout.nation and it.sees(bout.source, bout.caught))
+  }
+  claim every bout in @bouts { is_yawning(@yawns, @bouts, bout.source, bout.caught) }
+  // Nobody catches a yawn until the immunity from their last one has worn off.
+  claim every later in 0..@bouts.size {
+    every earlier in 0..later {
+      if @bouts[earlier].nation == @bouts[later].nation {
+        @bouts[earlier].recovers <= @bouts[later].caught
+      }
+    }
+  }
+
+pub fn Room.new(take delegates: List<Delegate>) -> Room {
+  Room { delegates, beat: 0, yawns: [], bouts: [] }
+}
+
+pub fn Room.is_stretching(self, nation: Nation, beat: Int) -> Bool {
+  is_yawning(@yawns, @bouts, :delegate(nation), beat)
+}
+
+// The clerk yawns during the current beat.
+pub fn Room.yawn(edit self) { @yawns.push(@beat) }
+
+// Ends the current beat, in which everyone who could catch a yawn and saw one has caught it.
+pub fn Room.advance(edit self) {
+  claim @beat == old @beat + 1 and @delegates == old @delegates and @yawns == old @yawns
+
+  // Nobody who sees a yawn is spared, unless they're still in the course of another.
+  claim every delegate in @delegates {
+    every person in delegate.watches {
+      if delegate.sees(person, old @beat) and is_yawning(@yawns, old @bouts, person, old @beat) {
+        is_occupied(@bouts, delegate.nation, old @beat)
+      }
+    }
+  }
+
+  // No arm goes up or comes down in a beat that the chair may already have counted.
+  claim every nation: Nation {
+    every beat in 0..=old @beat {
+      @is_stretching(nation, beat) == old @is_stretching(nation, beat)
+    }
+  }
+
+  for delegate in @delegates {
+    if delegate.is_reading(@beat) or is_occupied(@bouts, delegate.nation, @beat) { continue }
+    seen = delegate.watches.first_where(person => is_yawning(@yawns, @bouts, person, @beat))
+    if seen is some(source) { @bouts.push(catch_yawn(delegate.nation, source, @beat)) }
+  }
+
+  @beat += 1
+}
+
+fn catch_yawn(nation: Nation, source: Person, caught: Int) -> Bout {
+  starts = caught + nation.delay
+  ends = starts + nation.stretch
+  Bout { nation, source, caught, starts, ends, recovers: ends + nation.immunity }
+}
+
+pub type Mood = alert | drowsy | stretching | immune
+
+pub fn Room.mood(self, nation: Nation) -> Mood {
+  // The arms that are drawn are the arms that are counted.
+  claim (result == :stretching) == @is_stretching(nation, @beat)
+
+  bout = @bouts.first_where(it => it.nation == nation and it.covers(@beat)) else return :alert
+  if @beat < bout.starts { :drowsy } else if @beat < bout.ends { :stretching } else { :immune }
+}
