@@ -1,0 +1,85 @@
+// One day of the conference, as it's played.
+import ./nations { Delegate }
+import ./room { Room }
+import ./treaty { Article }
+import ./votes { Item, Vote }
+
+// The clerk needs this many beats between yawns, so that a double click doesn't waste one.
+const breath = 2
+
+// The sitting goes on for this many beats after its last vote.
+const closing_remarks = 3
+
+// The agenda is in the order of its beats. `solution` has beats at which to yawn for the best
+// treaty that the day allows, and the clerk gets as many yawns as it uses.
+pub data Day {
+  title: Text,
+  briefing: Text,
+  delegates: List<Delegate>,
+  agenda: List<Item>,
+  solution: List<Int>,
+}
+
+pub fn Day.length(self) -> Int { (@agenda.last()?.beat else 0) + closing_remarks }
+
+pub fn Day.allowance(self) -> Int { @solution.size }
+
+pub fn Day.best_worth(self) -> Int { replay(self, @solution).worth() }
+
+pub type Sitting { pub readonly day: Day, pub readonly room: Room }
+  claim @room.delegates == @day.delegates
+  claim @room.yawns.size <= @day.allowance()
+
+pub fn Sitting.new(day: Day) -> Sitting { Sitting { day, room: Room(day.delegates) } }
+
+pub fn Sitting.is_over(self) -> Bool { @room.beat >= @day.length() }
+
+pub fn Sitting.yawns_left(self) -> Int { @day.allowance() - @room.yawns.size }
+
+pub fn Sitting.can_yawn(self) -> Bool {
+  has_breath = @room.yawns.all(beat => beat + breath <= @room.beat)
+  has_breath and @yawns_left() > 0 and not @is_over()
+}
+
+// Returns false if the clerk can't yawn now.
+pub fn Sitting.yawn(edit self) -> Bool {
+  if not @can_yawn() { return false }
+  @room.yawn()
+  true
+}
+
+pub fn Sitting.advance(edit self) {
+  if not @is_over() { @room.advance() }
+}
+
+fn Sitting.called(self) -> List<Item> { @day.agenda.filter(item => item.beat <= @room.beat) }
+
+// The votes that have been called so far.
+pub fn Sitting.votes(self) -> List<Vote> {
+  claim result.map(vote => vote.item) == @day.agenda.filter(item => item.beat <= @room.beat)
+  claim every vote in result { vote.arms == votes.arms_raised(@room, vote.item.beat) }
+
+  @called().map(item => votes.call(@room, item))
+}
+
+fn Sitting.passed(self) -> List<Item> {
+  claim result == @called().filter(item => votes.carries(@room, item))
+
+  @called().filter(item => votes.call(@room, item).is_passed)
+}
+
+pub fn Sitting.articles(self) -> List<Article> { treaty.draft(@passed().map(item => item.motion)) }
+
+pub fn Sitting.worth(self) -> Int { treaty.worth(@articles()) }
+
+// How the sitting would end if, from here on, the clerk tried to yawn at just these beats.
+pub fn Sitting.played_out(take self, yawns: [Int]) -> Sitting {
+  while not @is_over() {
+    if yawns.has(@room.beat) { _ = @yawn() }
+    @advance()
+  }
+
+  self
+}
+
+pub fn replay(day: Day, yawns: [Int]) -> Sitting { Sitting(day).played_out(yawns) }
