@@ -36,9 +36,12 @@ pub fn Sitting.is_over(self) -> Bool { @room.beat >= @day.length() }
 
 pub fn Sitting.yawns_left(self) -> Int { @day.allowance() - @room.yawns.size }
 
+pub fn Sitting.is_out_of_breath(self) -> Bool {
+  @room.yawns.any(beat => @room.beat < beat + breath)
+}
+
 pub fn Sitting.can_yawn(self) -> Bool {
-  has_breath = @room.yawns.all(beat => beat + breath <= @room.beat)
-  has_breath and @yawns_left() > 0 and not @is_over()
+  @yawns_left() > 0 and not @is_out_of_breath() and not @is_over()
 }
 
 // Returns false if the clerk can't yawn now.

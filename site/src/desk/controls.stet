@@ -1,0 +1,60 @@
+// The clerk's one button, and the small ones beside it.
+import icons { Icon }
+import widgets/shortcuts
+import ../game { Phase }
+
+pub type Command = press | pause | start_over
+
+pub const commands: List<shortcuts.Command<Command>> = [
+  shortcuts.Command { id: Command.press, label: "Begin, yawn or resume", keys: "space" },
+  shortcuts.Command { id: Command.pause, label: "Pause", keys: "p" },
+  shortcuts.Command { id: Command.start_over, label: "Restart the day", keys: "r" },
+]
+
+pub fn run(command: Command) {
+  match command {
+    :press => game.press_the_button()
+    :pause => game.toggle_pause()
+    :start_over => game.start_over()
+  }
+}
+
+table button_label(phase: Phase) -> Str {
+  :briefing  => "Begin the sitting"
+  :running   => "Yawn"
+  :paused    => "Resume"
+  :adjourned => "Play again"
+}
+
+pub view Controls() {
+  <section class="controls" aria-label="Controls">
+    <TheButton/>
+    <div class="extras">
+      <button class="small ghost" disabled={game.phase != :running} on.click={game.toggle_pause()}>
+        <Icon name={icons.pause}/>"Pause"
+      </button>
+      <button class="small ghost" disabled={game.phase == :briefing} on.click={game.start_over()}>
+        <Icon name={icons.rotate_ccw}/>"Restart"
+      </button>
+    </div>
+  </section>
+}
+
+// It's never really disabled, since it would then lose the keyboard's focus after every yawn.
+view TheButton() {
+  live left = game.today.yawns_left()
+
+  <button
+    class="the-button"
+    autofocus
+    class.spent={game.phase == :running and not game.today.can_yawn()}
+    on.click={game.press_the_button()}
+  >
+    {button_label(game.phase)}
+  </button>
+  <p class="allowance">
+    for yawn in 0..game.today.day.allowance() { <i class.used={yawn >= @left}></i> }
+    <span class="yawns-left">"{@left.with_noun("yawn", "yawns")} left"</span>
+    <span class="key-hint wide-only">"or press " <kbd>"Space"</kbd></span>
+  </p>
+}

@@ -1,0 +1,67 @@
+// The state of the day that's being played, and the clock that moves it on.
+import ./rules/scripted_days
+import ./rules/sitting { Sitting }
+
+const beat_ms = 750.0
+
+pub type Phase = briefing | running | paused | adjourned
+
+pub var today = Sitting(scripted_days.all[0])
+pub var phase = Phase.briefing
+
+// How much of the current beat has gone by, from 0 up to 1. Only the drawings depend on it.
+var fraction = 0.0
+
+pub live time = F64(@today.room.beat) + @fraction
+
+// How the day will end if the clerk doesn't yawn again.
+pub live course = @today.played_out([])
+
+pub fn press_the_button() {
+  match @phase {
+    :briefing | :paused => @phase = :running
+    :running => _ = @today.yawn()
+    :adjourned => start_over()
+  }
+}
+
+pub fn toggle_pause() {
+  if @phase == :running { @phase = :paused } else if @phase == :paused { @phase = :running }
+}
+
+pub fn start_over() {
+  @today = Sitting(@today.day)
+  @phase = :briefing
+  @fraction = 0.0
+}
+
+task keep_time {
+  run while @phase == :running
+
+  var last_frame = await Window.next_frame()
+  loop {
+    now = await Window.next_frame()
+
+    // A hidden tab gets no frames, so a long gap counts as a short one.
+    @fraction += min(now - last_frame, 250.0) / beat_ms
+    last_frame = now
+    if @fraction >= 1.0 { end_beat() }
+  }
+}
+
+fn end_beat() {
+  @fraction -= 1.0
+  @today.advance()
+  if @today.is_over() {
+    @phase = :adjourned
+    @fraction = 0.0
+  }
+}
+
+// The conference waits for a clerk who has gone to another window.
+task pause_when_away {
+  run while @phase == :running
+
+  await Window.wait_for(["blur"])
+  @phase = :paused
+}

@@ -1,0 +1,16 @@
+// Steps that the page tests share.
+import test_tabs { BrowserTab, open_tab, wait }
+
+pub fn open_game() -> BrowserTab {
+  tab = open_tab("/")
+  tab.set_frame_rate(8)
+  tab
+}
+
+// This leaves the clock in the middle of beat 0, well clear of its edges.
+pub fn begin(tab: BrowserTab) {
+  tab.click("Begin the sitting")
+  wait(450ms)
+}
+
+pub fn wait_beats(beats: Int) { wait(750ms * beats) }
