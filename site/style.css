@@ -39,6 +39,16 @@ html, body { background: var(--night); }
   gap: 0.75rem;
 }
 
+.useful { --tone: var(--useful); }
+.ridiculous { --tone: var(--ridiculous); }
+
+.sheet-of-paper { border-radius: var(--radius); background: var(--paper); color: var(--ink); }
+.eyebrow { color: var(--faded-ink); font: 700 0.68rem/1.4 var(--font-sans); letter-spacing: 0.1em; text-transform: uppercase; }
+
+/* A ridiculous item's number is square, so that color isn't the only way to tell. */
+.item-number { display: grid; place-items: center; width: 1.35rem; height: 1.35rem; border-radius: 50%; background: var(--tone); color: #fff; font-size: 0.78rem; font-weight: 700; }
+.ridiculous .item-number { border-radius: 3px; }
+
 .flag { flex: none; width: 1.15rem; }
 
 @media (max-width: 56rem) {

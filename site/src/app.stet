@@ -1,5 +1,6 @@
 // The Yawns Have It: a one-button game about a junior clerk and a nearsighted chair.
 import widgets/shortcuts
+import ./desk/agenda { Agenda }
 import ./desk/controls { Controls }
 import ./hall/hall { Hall }
 
@@ -18,6 +19,7 @@ view Page() {
     <main class="conference">
       <Hall/>
       <Controls/>
+      <Agenda/>
     </main>
   </div>
 }

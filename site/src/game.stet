@@ -14,6 +14,8 @@ var fraction = 0.0
 
 pub live time = F64(@today.room.beat) + @fraction
 
+pub live called = @today.votes()
+
 // How the day will end if the clerk doesn't yawn again.
 pub live course = @today.played_out([])
 

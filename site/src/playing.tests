@@ -14,3 +14,12 @@ pub fn begin(tab: BrowserTab) {
 }
 
 pub fn wait_beats(beats: Int) { wait(750ms * beats) }
+
+// Begins the day, yawns in each of these beats, and goes on until the beat `until`.
+pub fn play(tab: BrowserTab, yawns: [Int], until: Int) {
+  begin(tab)
+  for beat in 0..until {
+    if yawns.has(beat) { tab.click("Yawn") }
+    wait_beats(1)
+  }
+}

@@ -5,12 +5,14 @@ import ./costumes { FlagCloth }
 import ./people { Chair, Clerk, Diplomat }
 import ./scenery
 import ./seating
+import ./speech { Speech }
 
 live room = game.today.room
 live delegates = @room.delegates
 
 pub view Hall() {
   <section class="hall" aria-label="The hall">
+    <Speech/>
     <svg viewBox="0 0 {seating.width} {seating.height}" role="img" aria-label={description()}>
       <scenery.Wall progress={game.time / F64(game.today.day.length())}/>
       for index, delegate in @delegates { <Seat index={index} delegate={delegate}/> }

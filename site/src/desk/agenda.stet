@@ -1,0 +1,55 @@
+// The day's agenda, on which each vote's result is written as it's called.
+import ../game
+import ../rules/votes { Item, Vote }
+import ../wording
+
+pub view Agenda() {
+  live day = game.today.day
+  live best = @day.best_worth()
+
+  <section class="agenda sheet-of-paper" aria-label="Agenda">
+    <header>
+      <hgroup>
+        <p class="eyebrow">"Agenda"</p>
+        <h2>{@day.title}</h2>
+      </hgroup>
+      <p class="score"><strong>{wording.signed(game.today.worth())}</strong> " of {@best}"</p>
+    </header>
+    <ol>
+      for index, item in @day.agenda {
+        <Entry index={index} item={item} vote={game.called.get(index)}/>
+      }
+    </ol>
+  </section>
+}
+
+view Entry(index: Int, item: Item, vote: Vote?) {
+  motion = item.motion
+
+  <li
+    class={wording.tone(motion.phrase.worth)}
+    class.passed={vote?.is_passed == true}
+    class.failed={vote?.is_passed == false}
+    class.next={index == game.called.size}
+  >
+    <span class="item-number">"{index + 1}"</span>
+    <div>
+      <p class="motion">{wording.lead_in(motion)} <b>{motion.phrase.words}</b></p>
+      <p class="terms">
+        if motion.kind != :clause { <em>"Amends {clause_number(motion.subject)} · "</em> }
+        if vote is some(result) {
+          <span class="outcome">{wording.outcome(result, game.today)}</span>
+        } else {
+          {wording.requirement(item)}
+        }
+      </p>
+    </div>
+    <span class="worth">{wording.signed(motion.phrase.worth)}</span>
+  </li>
+}
+
+// A clause comes before its amendments, so it's the first item with its subject.
+fn clause_number(subject: Str) -> Int {
+  index = game.today.day.agenda.find_where(it => it.motion.subject == subject)
+  1 + (index else panic("that subject isn't on the agenda"))
+}

@@ -1,0 +1,66 @@
+// How motions and votes are put into words.
+import ./rules/nations { Nation }
+import ./rules/sitting { Sitting }
+import ./rules/treaty { Motion }
+import ./rules/votes { Item, Vote }
+
+pub fn signed(worth: Int) -> Text {
+  if worth > 0 { "+{worth}" } else if worth < 0 { "−{-worth}" } else { "0" }
+}
+
+pub fn arms(count: Int) -> Text { count.with_noun("arm", "arms") }
+
+fn names(listed: [Nation]) -> Text { listed.map(it => it.title).join(" and ") }
+
+// The class that colors something of this worth.
+pub fn tone(worth: Int) -> Literal {
+  if worth > 0 { "useful" } else { "ridiculous" }
+}
+
+// The words that come before a motion's own phrase.
+pub fn lead_in(motion: Motion) -> Text {
+  match motion.kind {
+    :clause => "{motion.subject} "
+    :rewording => "{motion.subject}, instead, "
+    :rider => "{motion.subject} …, "
+  }
+}
+
+pub fn requirement(item: Item) -> Text {
+  if item.seconders.is_empty() { return "Needs {arms(item.needs)}" }
+  "Needs {arms(item.needs)}, with {names(item.seconders)}"
+}
+
+// An amendment can pass when its clause didn't, and then it changes nothing.
+fn is_moot(vote: Vote, today: Sitting) -> Bool {
+  vote.is_passed and not today.articles().any(it => it.subject == vote.item.motion.subject)
+}
+
+pub fn outcome(vote: Vote, today: Sitting) -> Text {
+  if is_moot(vote, today) {
+    return "Passed with {arms(vote.arms)}, but had nothing to amend"
+  }
+
+  if vote.is_passed { return "Passed with {arms(vote.arms)}" }
+  if vote.arms < vote.item.needs { return "Failed with {vote.arms} of {arms(vote.item.needs)}" }
+  "Failed without {names(vote.missing_seconders())}"
+}
+
+const delight: List<Text> = [
+  "Such enthusiasm!",
+  "And cheering, too!",
+  "Moved to tears, I see.",
+  "What vigor!",
+  "How rousing!",
+]
+
+// What the chair says once he has counted.
+pub fn ruling(vote: Vote) -> Text {
+  if vote.is_passed {
+    return "{arms(vote.arms)}. {delight[vote.item.beat % delight.size]} The ayes have it."
+  }
+
+  if vote.arms == 0 { return "Not one arm. Is anybody there? The motion fails." }
+  if vote.arms < vote.item.needs { return "Only {arms(vote.arms)}. The motion fails." }
+  "{arms(vote.arms)}, but nothing from {names(vote.missing_seconders())}. The motion fails."
+}

@@ -1,0 +1,13 @@
+import ./rules/scripted_days
+
+test "a vote that lacks only its seconder says so" {
+  today = sitting.replay(scripted_days.all[2], [12])
+  expect requirement(today.day.agenda[1]) == "Needs 1 arm, with Isle of Nod"
+  expect outcome(today.votes()[1], today) == "Failed without Isle of Nod"
+  expect ruling(today.votes()[1]) == "2 arms, but nothing from Isle of Nod. The motion fails."
+}
+
+test "an amendment to a clause that failed is said to have had no effect" {
+  today = sitting.replay(scripted_days.all[3], [15])
+  expect outcome(today.votes()[2], today) == "Passed with 5 arms, but had nothing to amend"
+}
