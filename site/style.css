@@ -17,6 +17,8 @@
 }
 
 html, body { background: var(--night); }
+h1, h2, h3, p { margin: 0; }
+h2, h3 { font-family: var(--font-heading); }
 
 /* The width is limited by the window's height too, so that the hall and the notes fit together. */
 .page {
@@ -37,6 +39,7 @@ html, body { background: var(--night); }
   display: grid;
   grid-template: "hall agenda" auto "notes agenda" 1fr "notes controls" auto / minmax(0, 1fr) 21.5rem;
   gap: 0.75rem;
+  min-height: min(100dvh - 4.5rem, 66rem);
 }
 
 .useful { --tone: var(--useful); }
@@ -54,7 +57,7 @@ html, body { background: var(--night); }
 @media (max-width: 56rem) {
   .page { padding: 0 0.5rem 1rem; }
   .masthead h1 { font-size: 1.25rem; }
-  .conference { grid-template: "hall" "notes" "controls" "agenda" / minmax(0, 1fr); gap: 0.5rem; }
+  .conference { grid-template: "hall" "notes" "controls" "agenda" / minmax(0, 1fr); gap: 0.5rem; min-height: 0; }
 }
 
 @media (prefers-reduced-motion: reduce) {

@@ -1,7 +1,9 @@
 // The Yawns Have It: a one-button game about a junior clerk and a nearsighted chair.
 import widgets/shortcuts
+import widgets/tooltips
 import ./desk/agenda { Agenda }
 import ./desk/controls { Controls }
+import ./desk/notes { Notes }
 import ./hall/hall { Hall }
 
 view Page() {
@@ -18,8 +20,10 @@ view Page() {
     <header class="masthead"><h1>"The Yawns Have It"</h1></header>
     <main class="conference">
       <Hall/>
+      <Notes/>
       <Controls/>
       <Agenda/>
     </main>
+    <tooltips.Tooltips/>
   </div>
 }

@@ -4,7 +4,7 @@
 pub view Wall(progress: F64) {
   <rect width="1000" height="480" fill="#e9d5ab"/>
   <rect y="20" width="1000" height="170" fill="#a9dcef"/>
-  <rect y="20" width="1000" height="170" fill="#e98a6b" opacity={progress * progress}/>
+  <rect y="20" width="1000" height="170" fill="#ffa07a" opacity={max(0.0, progress * 3.0 - 2.0)}/>
   <circle
     cx={95.0 + 810.0 * progress}
     cy={115.0 - 200.0 * progress * (1.0 - progress)}

@@ -1,0 +1,46 @@
+.notes { --pencil: #6246c8; grid-area: notes; display: grid; grid-template: 1fr auto / 7.2rem 1fr; padding: 0.6rem 0.9rem 0.5rem; font-size: 0.78rem; line-height: 1; }
+
+/* The two columns line up because their rows stretch in the same way. */
+.labels, .chart { position: relative; display: flex; flex-direction: column; min-width: 0; white-space: nowrap; }
+.labels > * { display: flex; align-items: center; gap: 0.4rem; }
+.heading { flex: 0 0 1.4rem; }
+.lane { position: relative; flex: 1 0 auto; height: 1rem; }
+.lane:nth-child(even) { background: #8a6d2f12; }
+.tally { position: relative; flex: 0 0 1.4rem; font-weight: 700; }
+.own { font-weight: 700; }
+.sketched { color: var(--pencil); }
+.chart svg { position: absolute; width: 100%; height: 100%; }
+
+.vote { position: absolute; top: 0.7rem; bottom: 2.8rem; background: color-mix(in srgb, var(--tone) 24%, transparent); }
+.vote .item-number { position: absolute; left: 50%; translate: -50% -50%; }
+.playhead { position: absolute; top: 1.4rem; bottom: 2.8rem; border-right: 2px solid var(--ink); background: #fbf3df70; }
+
+rect { fill: var(--fill); stroke: var(--edge, none); vector-effect: non-scaling-stroke; }
+.yawn { --fill: var(--ink); }
+.delay { --fill: #a06d14; }
+.stretch { --fill: var(--gold); --edge: #a06d14; }
+.immunity { --fill: #86bddb; }
+.reading { --fill: #6b5f6338; }
+.sketch { --fill: #6246c830; --edge: var(--pencil); stroke-dasharray: 3 2; }
+.preempted { opacity: 0.4; }
+.seconder { width: 0.7rem; height: 0.7rem; border: 2px solid var(--useful); border-radius: 50%; }
+.lane .seconder { position: absolute; top: 50%; translate: -50% -50%; }
+
+.count { position: absolute; top: 50%; padding: 0.2em 0.4em; border-radius: 1em; translate: -50% -50%; }
+.count.passes { background: var(--tone); color: #fff; }
+
+.legend { grid-column: 1 / -1; display: flex; flex-wrap: wrap; justify-content: end; gap: 0.3em 1.2em; padding-top: 0.35rem; color: var(--faded-ink); font-size: 0.92em; }
+.legend span { display: flex; align-items: center; gap: 0.35em; }
+.legend i:not(.seconder) { width: 1.1rem; height: 0.55rem; border: 1px solid var(--edge, transparent); background: var(--fill); }
+.legend i.delay { height: 2px; }
+.legend i.immunity { height: 4px; }
+.legend i.sketch { border-style: dashed; }
+
+@media (max-width: 40rem) {
+  .notes { grid-template-columns: 5.4rem 1fr; padding: 0.4rem; font-size: 0.64rem; }
+  .lane { height: 0.85rem; }
+  .labels > * { gap: 0.2rem; }
+  .eyebrow { letter-spacing: 0; }
+  .vote .item-number { width: 1rem; height: 1rem; font-size: 0.65rem; }
+  .count { padding-inline: 0.2em; }
+}

@@ -1,0 +1,145 @@
+// The clerk's notes: a chart of who stretches when, with a pencil sketch of one more yawn.
+import ../game
+import ../hall/costumes { Flag }
+import ../rules/nations { Delegate, Nation }
+import ../rules/votes { Vote }
+import ../wording
+
+// While the clock is stopped, pointing at a later beat sketches a yawn there.
+var pointed: Int? = none
+
+live day = game.today.day
+live now = game.today.room.beat
+live trial_beat = if game.phase == :running { @now } else { max(@now, @pointed else @now) }
+
+// How the day would end with one more yawn, or none if the clerk couldn't yawn then.
+live trial = game.today.with_yawn_at(@trial_beat)
+
+fn percent(beats: F64) -> F64 { 100.0 * beats / F64(@day.length()) }
+
+fn point_at(event: PointerEvent) {
+  @pointed = (event.x / event.width * F64(@day.length())).floor().to_int()
+}
+
+pub view Notes() {
+  <section class="notes sheet-of-paper" aria-label="Your notes">
+    <div class="labels">
+      <h2 class="eyebrow heading">"Your notes"</h2>
+      <div class="lane own">"You"</div>
+      for delegate in @day.delegates {
+        <div class="lane" tabindex="0" data-tip={habits(delegate.nation)}>
+          <Flag nation={delegate.nation}/>
+          {delegate.nation.title}
+        </div>
+      }
+      <div class="tally">"Arms / needed"</div>
+      <div class="tally sketched">
+        if @trial_beat == @now { "If you yawn now" } else { "If you yawn there" }
+      </div>
+    </div>
+    <div class="chart" on.pointermove={point_at(event)} on.pointerleave={@pointed = none}>
+      <div class="heading"><VoteColumns/></div>
+      <ClerksLane/>
+      for delegate in @day.delegates { <Lane delegate={delegate}/> }
+      <div class="tally expected"><Tallies votes={game.course.votes()}/></div>
+      <div class="tally sketched">
+        if @trial is some(trial) { <Tallies votes={trial.votes()[game.called.size..]}/> }
+      </div>
+      <div class="playhead" style.width="{percent(game.time)}%"></div>
+    </div>
+    <Legend/>
+  </section>
+}
+
+fn habits(nation: Nation) -> Text {
+  "Yawns {nation.delay.with_noun("beat", "beats")} after seeing one, raises "
+    + "{wording.arms(nation.arms)} for {nation.stretch}, and is then immune for {nation.immunity}."
+}
+
+view VoteColumns() {
+  for index, item in @day.agenda {
+    <div
+      class="vote {wording.tone(item.motion.phrase.worth)}"
+      style.left="{percent(F64(item.beat))}%"
+      style.width="{percent(1.0)}%"
+    >
+      <span class="item-number">"{index + 1}"</span>
+    </div>
+  }
+}
+
+// In a lane's drawing, a beat is one unit wide and the lane is one unit high.
+view Bar(from: Int, to: Int, thickness: F64, ...rect) {
+  <rect x={from} width={to - from} y={0.5 - thickness / 2.0} height={thickness} .../>
+}
+
+view ClerksLane() {
+  <div class="lane own">
+    <svg viewBox="0 0 {@day.length()} 1" preserveAspectRatio="none" aria-hidden="true">
+      for beat in game.today.room.yawns {
+        <Bar class="yawn" from={beat} to={beat + 1} thickness={0.7}/>
+      }
+      if @trial is not none {
+        <Bar class="sketch" from={@trial_beat} to={@trial_beat + 1} thickness={0.7}/>
+      }
+    </svg>
+  </div>
+}
+
+view Lane(delegate: Delegate) {
+  live nation = delegate.nation
+  live expected = game.course.room.bouts.filter(bout => bout.nation == @nation)
+  live sketched = (@trial else game.course).room.bouts.filter(bout => bout.nation == @nation)
+  live thickness = 0.4 * F64(@nation.arms)
+
+  <div class="lane" data-nation={@nation.name}>
+    <svg viewBox="0 0 {@day.length()} 1" preserveAspectRatio="none" aria-hidden="true">
+      if delegate.newspaper is some(span) {
+        <Bar class="reading" from={span.from} to={span.to} thickness={0.9}/>
+      }
+      for bout in @expected key bout.caught {
+        <g class.preempted={not @sketched.any(it => it.starts == bout.starts)}>
+          <Bar class="delay" from={bout.caught} to={bout.starts} thickness={0.08}/>
+          <Bar class="immunity" from={bout.ends} to={bout.recovers} thickness={0.22}/>
+          <Bar class="stretch" from={bout.starts} to={bout.ends} thickness={@thickness}/>
+        </g>
+      }
+      for bout in @sketched key bout.caught {
+        if @expected.any(it => it.starts == bout.starts) { continue }
+        <Bar class="sketch" from={bout.starts} to={bout.ends} thickness={@thickness}/>
+      }
+    </svg>
+    for item in @day.agenda {
+      if item.seconders.has(@nation) {
+        <i class="seconder" style.left="{percent(F64(item.beat) + 0.5)}%"></i>
+      }
+    }
+  </div>
+}
+
+view Tallies(votes: [Vote]) {
+  for vote in votes key vote.item.beat {
+    <span
+      class="count {wording.tone(vote.item.motion.phrase.worth)}"
+      class.passes={vote.is_passed}
+      style.left="{percent(F64(vote.item.beat) + 0.5)}%"
+    >
+      "{vote.arms}/{vote.item.needs}"
+    </span>
+  }
+}
+
+view Legend() {
+  <p class="legend">
+    <span><i class="delay"></i>"Caught it"</span>
+    <span><i class="stretch"></i>"Arm up (thick for two)"</span>
+    <span><i class="immunity"></i>"Immune"</span>
+    <span><i class="sketch"></i>"If you yawn"</span>
+    if @day.delegates.any(it => it.newspaper is not none) {
+      <span><i class="reading"></i>"Reading"</span>
+    }
+    if @day.agenda.any(it => not it.seconders.is_empty()) {
+      <span><i class="seconder"></i>"Must second"</span>
+    }
+  </p>
+}

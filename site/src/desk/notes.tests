@@ -1,0 +1,49 @@
+import test_tabs { BrowserTab, css }
+import ../playing { open_game, play, wait_beats }
+
+with test_tabs
+
+// A bar's first beat and its length.
+fn bar(tab: BrowserTab, selector: Str) -> Text {
+  "{tab.attribute(css(selector), "x") else "?"} for {tab.attribute(css(selector), "width") else "?"}"
+}
+
+test "the sketch of a yawn comes true once it's released" {
+  tab = open_game()
+  play(tab, [], 5)
+  expect bar(tab, "[data-nation=san_siesta] .sketch") == "10 for 5"
+  expect tab.texts(css(".expected .count")) == ["0/2", "0/2", "0/3"]
+  expect tab.texts(css(".sketched .count")) == ["3/2", "0/2", "0/3"]
+
+  tab.click("Yawn")
+  expect bar(tab, ".own .yawn") == "5 for 1"
+  expect bar(tab, "[data-nation=san_siesta] .delay") == "7 for 3"
+  expect bar(tab, "[data-nation=san_siesta] .stretch") == "10 for 5"
+  expect bar(tab, "[data-nation=san_siesta] .immunity") == "15 for 4"
+  expect tab.texts(css(".expected .count.passes")) == ["3/2"]
+  expect tab.count(css(".sketched .count")) == 0
+}
+
+test "the sketch shows that a yawn would be wasted on immune delegates" {
+  tab = open_game()
+  play(tab, [5], 12)
+  expect tab.count(css("[data-nation] .sketch")) == 0
+  expect tab.texts(css(".sketched .count")) == ["0/2", "0/3"]
+  wait_beats(1)
+  expect bar(tab, "[data-nation] .sketch") == "15 for 3"
+}
+
+test "a delegate's habits are given beside their name" {
+  tab = open_game()
+  expect tab.attribute(css(".labels .lane", text: "San Siesta"), "data-tip")
+    == "Yawns 3 beats after seeing one, raises 1 arm for 5, and is then immune for 4."
+}
+
+test "pointing at a vote's column sketches a yawn in that beat, until the clock starts" {
+  tab = open_game()
+  tab.resize(1366, 800)
+  tab.point_at(css(".vote.ridiculous"), 5.0, 5.0)
+  expect bar(tab, ".own .sketch") == "18 for 1" and tab.is_visible("If you yawn there")
+  tab.press("space")
+  expect bar(tab, ".own .sketch") == "0 for 1" and tab.is_visible("If you yawn now")
+}
