@@ -12,6 +12,7 @@
   --immune: #b5d9ec;
   --useful: #23704f;
   --ridiculous: #b8323f;
+  --background: var(--paper);
   --radius: 12px;
   --font-heading: "Iowan Old Style", "Palatino Linotype", Palatino, Georgia, serif;
 }
@@ -30,6 +31,7 @@ h2, h3 { font-family: var(--font-heading); }
 }
 
 .masthead { display: flex; flex-wrap: wrap; align-items: center; justify-content: space-between; padding: 0.55rem 0; }
+.masthead nav { display: flex; }
 .masthead h1 { color: var(--gold); font: italic 700 1.7rem var(--font-heading); }
 
 :is(.masthead, .controls) .ghost { color: var(--paper); }
@@ -45,7 +47,7 @@ h2, h3 { font-family: var(--font-heading); }
 .useful { --tone: var(--useful); }
 .ridiculous { --tone: var(--ridiculous); }
 
-.sheet-of-paper { border-radius: var(--radius); background: var(--paper); color: var(--ink); }
+.sheet-of-paper, dialog { border-radius: var(--radius); background: var(--paper); color: var(--ink); }
 .eyebrow { color: var(--faded-ink); font: 700 0.68rem/1.4 var(--font-sans); letter-spacing: 0.1em; text-transform: uppercase; }
 
 /* A ridiculous item's number is square, so that color isn't the only way to tell. */

@@ -4,7 +4,10 @@ import widgets/tooltips
 import ./desk/agenda { Agenda }
 import ./desk/controls { Controls }
 import ./desk/notes { Notes }
+import ./game
 import ./hall/hall { Hall }
+import ./papers/minutes { Minutes }
+import ./papers/papers { OpenPaper, PaperButtons }
 
 view Page() {
   var listener = shortcuts.Listener()
@@ -17,13 +20,18 @@ view Page() {
       }
     }
   >
-    <header class="masthead"><h1>"The Yawns Have It"</h1></header>
+    <header class="masthead">
+      <h1>"The Yawns Have It"</h1>
+      <nav><PaperButtons/></nav>
+    </header>
     <main class="conference">
       <Hall/>
       <Notes/>
       <Controls/>
       <Agenda/>
     </main>
+    if game.phase == :adjourned { <Minutes/> }
+    <OpenPaper/>
     <tooltips.Tooltips/>
   </div>
 }

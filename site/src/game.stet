@@ -1,12 +1,14 @@
 // The state of the day that's being played, and the clock that moves it on.
-import ./rules/scripted_days
+import ./progress
+import ./rules/conference { DayNumber }
 import ./rules/sitting { Sitting }
 
 const beat_ms = 750.0
 
 pub type Phase = briefing | running | paused | adjourned
 
-pub var today = Sitting(scripted_days.all[0])
+pub var number: DayNumber = progress.next_day
+pub var today = Sitting(conference.day(@number))
 pub var phase = Phase.briefing
 
 // How much of the current beat has gone by, from 0 up to 1. Only the drawings depend on it.
@@ -31,8 +33,15 @@ pub fn toggle_pause() {
   if @phase == :running { @phase = :paused } else if @phase == :paused { @phase = :running }
 }
 
-pub fn start_over() {
-  @today = Sitting(@today.day)
+pub fn pause() {
+  if @phase == :running { @phase = :paused }
+}
+
+pub fn start_over() { open_day(@number) }
+
+pub fn open_day(chosen: DayNumber) {
+  @number = chosen
+  @today = Sitting(conference.day(chosen))
   @phase = :briefing
   @fraction = 0.0
 }
@@ -55,6 +64,7 @@ fn end_beat() {
   @fraction -= 1.0
   @today.advance()
   if @today.is_over() {
+    progress.record(@number, @today.room.yawns)
     @phase = :adjourned
     @fraction = 0.0
   }
@@ -65,5 +75,5 @@ task pause_when_away {
   run while @phase == :running
 
   await Window.wait_for(["blur"])
-  @phase = :paused
+  pause()
 }

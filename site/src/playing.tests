@@ -7,6 +7,14 @@ pub fn open_game() -> BrowserTab {
   tab
 }
 
+// Opens the page for someone who has finished some days. `best_yawns` is a list of lists, in JSON.
+pub fn open_game_after(best_yawns: Str) -> BrowserTab {
+  tab = open_game()
+  tab.store(:local, "diary", `{"best_yawns":` + best_yawns + "}")
+  tab.reload()
+  tab
+}
+
 // This leaves the clock in the middle of beat 0, well clear of its edges.
 pub fn begin(tab: BrowserTab) {
   tab.click("Begin the sitting")

@@ -10,7 +10,7 @@ pub view Agenda() {
   <section class="agenda sheet-of-paper" aria-label="Agenda">
     <header>
       <hgroup>
-        <p class="eyebrow">"Agenda"</p>
+        <p class="eyebrow">"Agenda for day {game.number}"</p>
         <h2>{@day.title}</h2>
       </hgroup>
       <p class="score"><strong>{wording.signed(game.today.worth())}</strong> " of {@best}"</p>

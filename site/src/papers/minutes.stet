@@ -1,0 +1,61 @@
+// The minutes, which say what came of the day that has just been adjourned.
+import widgets/dialog
+import ../game
+import ../rules/diary
+import ../wording
+import ./stars { Stars }
+
+table verdict(stars: Int) -> Str {
+  3    => "A triumph of diplomacy"
+  2    => "A workable compromise"
+  1    => "A frank exchange of yawns"
+  else => "Best not mentioned at home"
+}
+
+pub view Minutes() {
+  var is_open = true
+  live best = game.today.day.best_worth()
+  live earned = diary.stars(game.today.worth(), @best)
+  live is_perfect = @earned == 3
+
+  if not @is_open { return }
+  <dialog.Dialog aria-label="The minutes" on.close={@is_open = false}>
+    <div class="minutes">
+      <p class="eyebrow">"Day {game.number} is adjourned"</p>
+      <h2>{verdict(@earned)}</h2>
+      <p class="rating"><Stars count={@earned}/></p>
+      <Articles/>
+      <p class="total">"Worth {wording.signed(game.today.worth())} of a possible {@best}"</p>
+      <footer>
+        <button
+          class.primary={not @is_perfect}
+          autofocus={not @is_perfect}
+          on.click={game.start_over()}
+        >
+          "Try again"
+        </button>
+        <button
+          class.primary={@is_perfect}
+          autofocus={@is_perfect}
+          on.click={game.open_day(game.number + 1)}
+        >
+          "On to day {game.number + 1}"
+        </button>
+      </footer>
+    </div>
+  </dialog.Dialog>
+}
+
+view Articles() {
+  live articles = game.today.articles()
+
+  if @articles.is_empty() { <p class="nothing">"Nothing was agreed. Nobody noticed."</p> }
+  <ol>
+    for at, article in @articles key at {
+      <li class={wording.tone(article.worth())}>
+        <span>{article.text()}</span>
+        <b>{wording.signed(article.worth())}</b>
+      </li>
+    }
+  </ol>
+}

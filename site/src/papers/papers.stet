@@ -1,0 +1,36 @@
+// The papers that can be opened from the top of the page. The clock stops while one is open.
+import icons { Icon }
+import widgets/dialog
+import ../game
+import ./calendar { Calendar }
+
+pub table Paper | title: Str {
+  days          | "The days so far"
+}
+
+var shown: Paper? = none
+
+pub fn open(paper: Paper) {
+  game.pause()
+  @shown = paper
+}
+
+pub view PaperButtons() {
+  <button class="ghost" on.click={open(:days)}><Icon name={icons.calendar}/>"Days"</button>
+}
+
+pub view OpenPaper() {
+  paper = @shown else return
+
+  <dialog.Dialog class="paper" aria-label={paper.title} on.close={@shown = none}>
+    <header>
+      <h2>{paper.title}</h2>
+      <button class="ghost icon" aria-label="Close" on.click={@shown = none}>
+        <Icon name={icons.x}/>
+      </button>
+    </header>
+    match paper {
+      :days => <Calendar on.choose={@shown = none}/>
+    }
+  </dialog.Dialog>
+}

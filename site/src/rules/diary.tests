@@ -1,0 +1,15 @@
+test "the diary keeps the best attempt at each day" {
+  var diary = Diary {}
+  diary.record(1, [6])
+  diary.record(2, [])
+  diary.record(1, [6, 21])
+  diary.record(1, [14])
+  expect diary.best_yawns == [[6, 21], []] and diary.next_day() == 3
+  expect diary.sittings().map(it => it.worth()) == [5, 0]
+}
+
+test "a diary that was edited by hand still plays by the rules" (diary: Diary) {
+  expect diary.sittings().all(it => it.is_over() and it.worth() <= it.day.best_worth())
+}
+
+expect [-3, 0, 1, 4, 5, 9, 10].map(worth => stars(worth, 10)) == [0, 0, 1, 1, 2, 2, 3]
