@@ -11,6 +11,7 @@ test "a finished day is remembered, and a worse attempt doesn't replace it" {
   tab.click("Days")
   tab.click("Play day 1, Opening Remarks")
   play(tab, [], 29)
+  expect tab.is_visible("The treaty keeps your better attempt, worth +3.")
   tab.press("escape")
   tab.click("Days")
   expect tab.texts(css("td:nth-child(3)")) == ["+3 of 5", "Not yet sat"]

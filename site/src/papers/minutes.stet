@@ -1,8 +1,10 @@
 // The minutes, which say what came of the day that has just been adjourned.
 import widgets/dialog
 import ../game
+import ../progress
 import ../rules/diary
 import ../wording
+import ./papers
 import ./stars { Stars }
 
 table verdict(stars: Int) -> Str {
@@ -26,7 +28,14 @@ pub view Minutes() {
       <p class="rating"><Stars count={@earned}/></p>
       <Articles/>
       <p class="total">"Worth {wording.signed(game.today.worth())} of a possible {@best}"</p>
+      if progress.best_sittings.get(game.number - 1) is some(kept)
+          and kept.worth() > game.today.worth() {
+        <p class="total">
+          "The treaty keeps your better attempt, worth {wording.signed(kept.worth())}."
+        </p>
+      }
       <footer>
+        <button on.click={papers.open(:treaty)}>"Read the treaty"</button>
         <button
           class.primary={not @is_perfect}
           autofocus={not @is_perfect}

@@ -3,9 +3,11 @@ import icons { Icon }
 import widgets/dialog
 import ../game
 import ./calendar { Calendar }
+import ./parchment { Treaty }
 
 pub table Paper | title: Str {
   days          | "The days so far"
+  treaty        | "Your treaty"
 }
 
 var shown: Paper? = none
@@ -17,6 +19,7 @@ pub fn open(paper: Paper) {
 
 pub view PaperButtons() {
   <button class="ghost" on.click={open(:days)}><Icon name={icons.calendar}/>"Days"</button>
+  <button class="ghost" on.click={open(:treaty)}><Icon name={icons.scroll_text}/>"Treaty"</button>
 }
 
 pub view OpenPaper() {
@@ -31,6 +34,7 @@ pub view OpenPaper() {
     </header>
     match paper {
       :days => <Calendar on.choose={@shown = none}/>
+      :treaty => <Treaty/>
     }
   </dialog.Dialog>
 }
