@@ -1,15 +1,15 @@
 // The state of the day that's being played, and the clock that moves it on.
+import ./preferences
 import ./progress
 import ./rules/conference { DayNumber }
 import ./rules/sitting { Sitting }
-
-const beat_ms = 750.0
 
 pub type Phase = briefing | running | paused | adjourned
 
 pub var number: DayNumber = progress.next_day
 pub var today = Sitting(conference.day(@number))
 pub var phase = Phase.briefing
+pub var shows_hint = false
 
 // How much of the current beat has gone by, from 0 up to 1. Only the drawings depend on it.
 var fraction = 0.0
@@ -37,9 +37,12 @@ pub fn pause() {
   if @phase == :running { @phase = :paused }
 }
 
+pub fn toggle_hint() { @shows_hint = not @shows_hint }
+
 pub fn start_over() { open_day(@number) }
 
 pub fn open_day(chosen: DayNumber) {
+  if chosen != @number { @shows_hint = false }
   @number = chosen
   @today = Sitting(conference.day(chosen))
   @phase = :briefing
@@ -54,7 +57,7 @@ task keep_time {
     now = await Window.next_frame()
 
     // A hidden tab gets no frames, so a long gap counts as a short one.
-    @fraction += min(now - last_frame, 250.0) / beat_ms
+    @fraction += min(now - last_frame, 250.0) / preferences.pace.beat_ms
     last_frame = now
     if @fraction >= 1.0 { end_beat() }
   }

@@ -24,4 +24,6 @@
 .key-hint { margin-left: auto; font-size: 0.85rem; }
 kbd { border-radius: 4px; color: inherit; }
 
+.extras button { padding-inline: 0.45rem; }
+.extras button[aria-pressed="true"] { background: var(--paper); color: var(--ink); }
 .extras { display: flex; align-items: center; justify-content: space-between; }

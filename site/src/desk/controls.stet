@@ -2,13 +2,15 @@
 import icons { Icon }
 import widgets/shortcuts
 import ../game { Phase }
+import ../preferences
 
-pub type Command = press | pause | start_over
+pub type Command = press | pause | start_over | hint
 
 pub const commands: List<shortcuts.Command<Command>> = [
   shortcuts.Command { id: Command.press, label: "Begin, yawn or resume", keys: "space" },
   shortcuts.Command { id: Command.pause, label: "Pause", keys: "p" },
   shortcuts.Command { id: Command.start_over, label: "Restart the day", keys: "r" },
+  shortcuts.Command { id: Command.hint, label: "Show or hide the hint", keys: "h" },
 ]
 
 pub fn run(command: Command) {
@@ -16,6 +18,7 @@ pub fn run(command: Command) {
     :press => game.press_the_button()
     :pause => game.toggle_pause()
     :start_over => game.start_over()
+    :hint => game.toggle_hint()
   }
 }
 
@@ -35,6 +38,17 @@ pub view Controls() {
       </button>
       <button class="small ghost" disabled={game.phase == :briefing} on.click={game.start_over()}>
         <Icon name={icons.rotate_ccw}/>"Restart"
+      </button>
+      <button class="small ghost" aria-pressed={game.shows_hint} on.click={game.toggle_hint()}>
+        <Icon name={icons.lightbulb}/>"Hint"
+      </button>
+      <button
+        class="small ghost"
+        aria-label="Pace: {preferences.pace.label}"
+        data-tip="Change the pace"
+        on.click={preferences.change_pace()}
+      >
+        <Icon name={icons.gauge}/>{preferences.pace.label}
       </button>
     </div>
   </section>

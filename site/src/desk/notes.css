@@ -24,7 +24,8 @@ rect { fill: var(--fill); stroke: var(--edge, none); vector-effect: non-scaling-
 .sketch { --fill: #6246c830; --edge: var(--pencil); stroke-dasharray: 3 2; }
 .preempted { opacity: 0.4; }
 .seconder { width: 0.7rem; height: 0.7rem; border: 2px solid var(--useful); border-radius: 50%; }
-.lane .seconder { position: absolute; top: 50%; translate: -50% -50%; }
+.hint { color: #a06d14; font-size: 1.2em; }
+.lane :is(.seconder, .hint) { position: absolute; top: 50%; translate: -50% -50%; }
 
 .count { position: absolute; top: 50%; padding: 0.2em 0.4em; border-radius: 1em; translate: -50% -50%; }
 .count.passes { background: var(--tone); color: #fff; }

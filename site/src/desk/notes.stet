@@ -83,6 +83,18 @@ view ClerksLane() {
         <Bar class="sketch" from={@trial_beat} to={@trial_beat + 1} thickness={0.7}/>
       }
     </svg>
+    if game.shows_hint {
+      for beat in @day.solution {
+        <span
+          class="hint"
+          style.left="{percent(F64(beat) + 0.5)}%"
+          role="img"
+          aria-label="Yawn in beat {beat}"
+        >
+          "▼"
+        </span>
+      }
+    }
   </div>
 }
 

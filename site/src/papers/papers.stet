@@ -3,11 +3,13 @@ import icons { Icon }
 import widgets/dialog
 import ../game
 import ./calendar { Calendar }
+import ./handbook { Handbook }
 import ./parchment { Treaty }
 
 pub table Paper | title: Str {
   days          | "The days so far"
   treaty        | "Your treaty"
+  handbook      | "How to play"
 }
 
 var shown: Paper? = none
@@ -20,6 +22,14 @@ pub fn open(paper: Paper) {
 pub view PaperButtons() {
   <button class="ghost" on.click={open(:days)}><Icon name={icons.calendar}/>"Days"</button>
   <button class="ghost" on.click={open(:treaty)}><Icon name={icons.scroll_text}/>"Treaty"</button>
+  <button
+    class="ghost icon"
+    aria-label="How to play"
+    data-tip="How to play"
+    on.click={open(:handbook)}
+  >
+    <Icon name={icons.circle_question_mark}/>
+  </button>
 }
 
 pub view OpenPaper() {
@@ -35,6 +45,7 @@ pub view OpenPaper() {
     match paper {
       :days => <Calendar on.choose={@shown = none}/>
       :treaty => <Treaty/>
+      :handbook => <Handbook/>
     }
   </dialog.Dialog>
 }

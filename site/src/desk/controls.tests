@@ -1,0 +1,47 @@
+import test_tabs { css, role, wait }
+import ../playing { open_game, play }
+
+with test_tabs
+
+test "the hint marks beats that win the day, and isn't carried over to the next" {
+  tab = open_game()
+  tab.click("Hint")
+  tab.press("r")
+  expect tab.count(css(".hint")) == 2
+  expect tab.is_visible(role(:img, "Yawn in beat 6"))
+    and tab.is_visible(role(:img, "Yawn in beat 21"))
+  play(tab, [6, 21], 29)
+  expect tab.is_visible("A triumph of diplomacy")
+  tab.click("On to day 2")
+  expect tab.count(css(".hint")) == 0
+}
+
+test "a brisk pace brings the first vote sooner, and is remembered" {
+  tab = open_game()
+  tab.click("Pace: Steady")
+  tab.reload()
+  expect tab.is_visible("Pace: Brisk")
+  tab.press("space")
+  wait(3s)
+  expect tab.count(css(".outcome")) == 0
+  wait(1s)
+  expect tab.count(css(".outcome")) == 1
+}
+
+test "Space still yawns after a click on another button" {
+  tab = open_game()
+  play(tab, [], 1)
+  tab.click("Hint")
+  tab.press("space")
+  expect tab.is_visible("1 yawn left") and tab.count(css(".hint")) == 2
+}
+
+test "keys don't reach the game while the handbook is open" {
+  tab = open_game()
+  play(tab, [], 1)
+  tab.click("How to play")
+  expect tab.count(css(".handbook figure")) == 4
+  tab.press("r")
+  tab.press("escape")
+  expect tab.is_visible("Resume")
+}

@@ -1,0 +1,43 @@
+// How to play.
+import widgets/shortcuts
+import ../desk/controls
+import ../hall/people { Diplomat }
+import ../rules/room { Mood }
+
+table caption(mood: Mood) -> Str {
+  :alert      => "Alert. Will catch a yawn from anyone in view."
+  :drowsy     => "Caught it, and is fighting it for a few beats."
+  :stretching => "Stretching. Each arm counts as a vote."
+  :immune     => "Immune until the tea is finished."
+}
+
+pub view Handbook() {
+  <div class="handbook">
+    <p>
+      "You're the junior clerk, and all you can do is yawn. A yawn travels along the dotted lines "
+      "of sight, and each delegate takes it at their own speed."
+    </p>
+    <div class="moods">
+      for mood in Mood.all {
+        <figure>
+          <svg viewBox="-60 -125 120 135" aria-hidden="true">
+            <Diplomat nation={:san_siesta} mood={mood} gaze={1.0} is_reading={false}/>
+          </svg>
+          <figcaption>{caption(mood)}</figcaption>
+        </figure>
+      }
+    </div>
+    <p>
+      "Your notes show the whole day, with a column for each vote. The purple sketch is what would "
+      "happen if you yawned now. A count lights up if its motion would pass: you want the green "
+      "ones lit, and the red ones dark. While the clock is stopped, point at the notes to try a "
+      "later beat."
+    </p>
+    <p>
+      "A treaty is worth what its final words are. An amendment that says “instead” replaces its "
+      "clause's words and worth, and any other adds to them. If you're stuck, Hint marks when the "
+      "senior clerk would yawn."
+    </p>
+    <shortcuts.Sheet commands={controls.commands}/>
+  </div>
+}
