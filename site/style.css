@@ -58,7 +58,8 @@ h2, h3 { font-family: var(--font-heading); }
 
 @media (max-width: 56rem) {
   .page { padding: 0 0.5rem 1rem; }
-  .masthead h1 { font-size: 1.25rem; }
+  .masthead h1 { font-size: 1.1rem; }
+  .masthead .ghost:not(.icon) { gap: 0.25rem; padding-inline: 0.35rem; }
   .conference { grid-template: "hall" "notes" "controls" "agenda" / minmax(0, 1fr); gap: 0.5rem; min-height: 0; }
 }
 

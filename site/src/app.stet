@@ -2,7 +2,7 @@
 import widgets/shortcuts
 import widgets/tooltips
 import ./desk/agenda { Agenda }
-import ./desk/controls { Controls }
+import ./desk/controls { Controls, MuteButton }
 import ./desk/notes { Notes }
 import ./game
 import ./hall/hall { Hall }
@@ -22,7 +22,7 @@ view Page() {
   >
     <header class="masthead">
       <h1>"The Yawns Have It"</h1>
-      <nav><PaperButtons/></nav>
+      <nav><PaperButtons/><MuteButton/></nav>
     </header>
     <main class="conference">
       <Hall/>

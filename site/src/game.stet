@@ -3,6 +3,7 @@ import ./preferences
 import ./progress
 import ./rules/conference { DayNumber }
 import ./rules/sitting { Sitting }
+import ./sound
 
 pub type Phase = briefing | running | paused | adjourned
 
@@ -23,8 +24,11 @@ pub live course = @today.played_out([])
 
 pub fn press_the_button() {
   match @phase {
-    :briefing | :paused => @phase = :running
-    :running => _ = @today.yawn()
+    :briefing | :paused => {
+      @phase = :running
+      sound.gavel()
+    }
+    :running => if @today.yawn() { sound.clerk_yawns() }
     :adjourned => start_over()
   }
 }
@@ -66,10 +70,23 @@ task keep_time {
 fn end_beat() {
   @fraction -= 1.0
   @today.advance()
+  make_noises()
   if @today.is_over() {
     progress.record(@number, @today.room.yawns)
     @phase = :adjourned
     @fraction = 0.0
+  }
+}
+
+fn make_noises() {
+  beat = @today.room.beat
+  for bout in @today.room.bouts {
+    if bout.starts == beat { sound.delegate_yawns(bout.nation) }
+  }
+
+  if @called.last() is some(vote) and vote.item.beat == beat {
+    sound.gavel()
+    if vote.is_passed { sound.fanfare(vote.item.motion.phrase.worth > 0) }
   }
 }
 

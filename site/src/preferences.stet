@@ -8,12 +8,15 @@ pub table Pace | label: Str | beat_ms: F64 {
   brisk        | "Brisk"    | 350.0
 }
 
-data Preferences { pace: Pace = :steady }
+data Preferences { pace: Pace = :steady, is_muted: Bool = false }
 Preferences is Json
 
 live saved = storage.slot("preferences", Preferences {})
 
 pub live pace = @saved.value.pace
+pub live is_muted = @saved.value.is_muted
+
+pub fn toggle_sound() { @saved.change(it => it.is_muted = not it.is_muted) }
 
 pub fn change_pace() {
   @saved.change(it => it.pace = Pace.all[(Int(it.pace) + 1) % Pace.all.size])

@@ -4,13 +4,14 @@ import widgets/shortcuts
 import ../game { Phase }
 import ../preferences
 
-pub type Command = press | pause | start_over | hint
+pub type Command = press | pause | start_over | hint | mute
 
 pub const commands: List<shortcuts.Command<Command>> = [
   shortcuts.Command { id: Command.press, label: "Begin, yawn or resume", keys: "space" },
   shortcuts.Command { id: Command.pause, label: "Pause", keys: "p" },
   shortcuts.Command { id: Command.start_over, label: "Restart the day", keys: "r" },
   shortcuts.Command { id: Command.hint, label: "Show or hide the hint", keys: "h" },
+  shortcuts.Command { id: Command.mute, label: "Turn the sound off or on", keys: "m" },
 ]
 
 pub fn run(command: Command) {
@@ -19,6 +20,7 @@ pub fn run(command: Command) {
     :pause => game.toggle_pause()
     :start_over => game.start_over()
     :hint => game.toggle_hint()
+    :mute => preferences.toggle_sound()
   }
 }
 
@@ -71,4 +73,17 @@ view TheButton() {
     <span class="yawns-left">"{@left.with_noun("yawn", "yawns")} left"</span>
     <span class="key-hint wide-only">"or press " <kbd>"Space"</kbd></span>
   </p>
+}
+
+pub view MuteButton() {
+  live label = if preferences.is_muted { "Turn the sound on" } else { "Turn the sound off" }
+
+  <button
+    class="ghost icon"
+    aria-label={@label}
+    data-tip={@label}
+    on.click={preferences.toggle_sound()}
+  >
+    <Icon name={if preferences.is_muted { icons.volume_x } else { icons.volume_2 }}/>
+  </button>
 }

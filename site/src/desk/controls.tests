@@ -45,3 +45,12 @@ test "keys don't reach the game while the handbook is open" {
   tab.press("escape")
   expect tab.is_visible("Resume")
 }
+
+test "the sound stays off until it's turned on again" {
+  tab = open_game()
+  tab.click("Turn the sound off")
+  tab.reload()
+  expect tab.is_visible("Turn the sound on")
+  tab.press("m")
+  expect tab.is_visible("Turn the sound off")
+}
