@@ -1,9 +1,11 @@
 // Steps that the page tests share.
 import test_tabs { BrowserTab, open_tab, wait }
 
+// The sound is off, which lets a test stay in the simulated browser.
 pub fn open_game() -> BrowserTab {
   tab = open_tab("/")
   tab.set_frame_rate(8)
+  tab.store(:local, "preferences", `{"is_muted":true}`)
   tab
 }
 

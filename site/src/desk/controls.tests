@@ -1,4 +1,4 @@
-import test_tabs { css, role, wait }
+import test_tabs { css, open_tab, role, wait }
 import ../playing { open_game, play }
 
 with test_tabs
@@ -47,10 +47,18 @@ test "keys don't reach the game while the handbook is open" {
 }
 
 test "the sound stays off until it's turned on again" {
-  tab = open_game()
+  tab = open_tab("/")
   tab.click("Turn the sound off")
   tab.reload()
   expect tab.is_visible("Turn the sound on")
   tab.press("m")
   expect tab.is_visible("Turn the sound off")
+}
+
+test "a day can be played with the sound on" {
+  set_time_limit(120s)
+  tab = open_game()
+  tab.click("Turn the sound on")
+  play(tab, [4, 16], 29)
+  expect tab.texts(css(".minutes li b")) == ["+3", "−3"]
 }
