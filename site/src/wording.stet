@@ -1,7 +1,7 @@
 // How motions and votes are put into words.
 import ./rules/nations { Nation }
 import ./rules/sitting { Sitting }
-import ./rules/treaty { Motion }
+import ./rules/treaty { Article }
 import ./rules/votes { Item, Vote }
 
 pub fn signed(worth: Int) -> Text {
@@ -18,12 +18,23 @@ pub fn tone(worth: Int) -> Literal {
 }
 
 // The words that come before a motion's own phrase.
-pub fn lead_in(motion: Motion) -> Text {
+pub fn lead_in(item: Item, today: Sitting) -> Text {
+  motion = item.motion
   match motion.kind {
     :clause => "{motion.subject} "
     :rewording => "{motion.subject}, instead, "
-    :rider => "{motion.subject} …, "
+    :rider => "{clause_before(item, today).words()}, "
   }
+}
+
+// The clause that a rider would be added to, with the amendments that have passed ahead of it.
+fn clause_before(rider: Item, today: Sitting) -> Article {
+  passed = today.passed()
+  earlier = today.day.agenda.filter(
+    it => it.beat < rider.beat and it.motion.subject == rider.motion.subject
+  )
+  standing = earlier.filter(it => it.motion.kind == :clause or passed.has(it))
+  treaty.draft(standing.map(it => it.motion)).first() else panic("that rider has no clause")
 }
 
 pub fn requirement(item: Item) -> Text {

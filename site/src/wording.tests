@@ -11,3 +11,11 @@ test "an amendment to a clause that failed is said to have had no effect" {
   today = sitting.replay(scripted_days.all[3], [15])
   expect outcome(today.votes()[2], today) == "Passed with 5 arms, but had nothing to amend"
 }
+
+test "a rider is read out after its clause, as that stands when the rider comes up" {
+  day = scripted_days.all[3]
+  rider = day.agenda[5]
+  expect lead_in(rider, Sitting(day)) == "Ships in distress shall be noted in the minutes, "
+  expect lead_in(rider, sitting.replay(day, day.solution))
+    == "Ships in distress shall be rescued at once, "
+}

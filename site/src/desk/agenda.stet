@@ -34,7 +34,7 @@ view Entry(index: Int, item: Item, vote: Vote?) {
   >
     <span class="item-number">"{index + 1}"</span>
     <div>
-      <p class="motion">{wording.lead_in(motion)} <b>{motion.phrase.words}</b></p>
+      <p class="motion">{wording.lead_in(item, game.today)} <b>{motion.phrase.words}</b></p>
       <p class="terms">
         if motion.kind != :clause { <em>"Amends {clause_number(motion.subject)} · "</em> }
         if vote is some(result) {

@@ -14,7 +14,7 @@ pub view Speech() {
       <p class="bubble ruling" class.carried={vote.is_passed}>{wording.ruling(vote)}</p>
     } else if game.today.day.agenda.get(game.called.size) is some(item) {
       <p class="bubble {wording.tone(item.motion.phrase.worth)}">
-        "Item {game.called.size + 1}. {wording.lead_in(item.motion)}"
+        "Item {game.called.size + 1}. {wording.lead_in(item, game.today)}"
         <b>{item.motion.phrase.words}</b>
         ". Those in favor…?"
       </p>

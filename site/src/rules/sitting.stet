@@ -65,7 +65,7 @@ pub fn Sitting.votes(self) -> List<Vote> {
   @called().map(item => votes.call(@room, item))
 }
 
-fn Sitting.passed(self) -> List<Item> {
+pub fn Sitting.passed(self) -> List<Item> {
   claim result == @called().filter(item => votes.carries(@room, item))
 
   @called().filter(item => votes.call(@room, item).is_passed)

@@ -28,7 +28,9 @@ pub data Article { subject: Text, original: Phrase, terms: List<Phrase> }
 
 pub fn Article.worth(self) -> Int { @terms.sum(phrase => phrase.worth) }
 
-pub fn Article.text(self) -> Text { "{@subject} {@terms.map(it => it.words).join(", ")}." }
+pub fn Article.words(self) -> Text { "{@subject} {@terms.map(it => it.words).join(", ")}" }
+
+pub fn Article.text(self) -> Text { "{@words()}." }
 
 pub fn Article.original_text(self) -> Text { "{@subject} {@original.words}." }
 
