@@ -12,7 +12,11 @@
   --immune: #b5d9ec;
   --useful: #23704f;
   --ridiculous: #b8323f;
+  --memo: #fff0a8;
+  --pencil: #6246c8;
   --background: var(--paper);
+  --card: var(--paper);
+  --popover: var(--paper);
   --radius: 12px;
   --font-heading: "Iowan Old Style", "Palatino Linotype", Palatino, Georgia, serif;
 }

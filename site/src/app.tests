@@ -1,5 +1,5 @@
 import test_tabs { css }
-import ./playing { begin, open_game, wait_beats }
+import ./playing { begin, open_game, open_game_after, play, wait_beats }
 
 with test_tabs
 
@@ -33,7 +33,7 @@ test "nothing moves during a pause, and resuming isn't a yawn" {
   tab.click("Yawn")
   tab.click("Pause")
   wait_beats(3)
-  expect tab.count(css(".arm.raised")) == 0
+  expect tab.count(css(".arm.raised")) == 0 and tab.is_visible("A short recess. Nobody move.")
   tab.press("space")
   wait_beats(2)
   expect tab.count(css(".arm.raised")) == 2 and tab.is_visible("1 yawn left")
@@ -48,4 +48,38 @@ test "restarting in the middle of a yawn puts everything back" {
   wait_beats(3)
   expect tab.is_visible("Begin the sitting") and tab.is_visible("2 yawns left")
   expect tab.count(css(".place-card.alert")) == 4
+}
+
+test "a delegate who stretches with both arms is drawn and counted with both" {
+  tab = open_game_after("[[]]")
+  play(tab, [4], 14)
+  expect tab.texts(css(".place-card.stretching")) == ["Lethargia"]
+  expect tab.count(css(".arm.raised")) == 2
+  expect tab.texts(css(".outcome")) == ["Passed with 4 arms", "Passed with 2 arms"]
+}
+
+test "a newspaper blocks its reader's line of sight until it's lowered" {
+  tab = open_game_after("[[],[],[],[]]")
+  play(tab, [4], 6)
+  expect tab.count(css("[data-nation=dozania] .newspaper")) == 1
+  expect tab.count(css(".sightline")) == 8 and tab.count(css(".sightline.blocked")) == 1
+  expect tab.texts(css(".place-card.stretching")) == ["Kipland"]
+  wait_beats(6)
+  expect tab.count(css(".newspaper, .sightline.blocked")) == 0
+}
+
+test "the fullest day keeps its button in the window of a phone and of a small laptop" {
+  set_time_limit(120s)
+  tab = open_game_after("[[],[],[],[],[],[],[]]")
+  for (width, height) in [(360, 760), (1280, 660)] {
+    tab.resize(width, height)
+    button = tab.bounding_box(css(".the-button"))
+    expect button.y + button.height <= F64(height)
+    expect not tab.overflows_horizontally(css("html"))
+  }
+}
+
+test "no run of random clicks and keys breaks the page" {
+  set_time_limit(120s)
+  open_game_after("[[6,21],[4],[],[5,15,30]]").run_random_steps(80)
 }

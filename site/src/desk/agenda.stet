@@ -20,7 +20,25 @@ pub view Agenda() {
         <Entry index={index} item={item} vote={game.called.get(index)}/>
       }
     </ol>
+    if game.number == 1 { <FirstDayAdvice/> }
   </section>
+}
+
+view FirstDayAdvice() {
+  <aside>
+    <h3>"Your first day?"</h3>
+    <p>
+      "The "
+      <b class="sketch">"purple bars"</b>
+      " in your notes show whose arms would go up if you yawned now."
+    </p>
+    <p>
+      "Wait until enough of them cross a " <b class="useful">"green column"</b> ", and then yawn."
+    </p>
+    <p>
+      "Keep them off the " <b class="ridiculous">"red one"</b> ". The geese must not get a navy."
+    </p>
+  </aside>
 }
 
 view Entry(index: Int, item: Item, vote: Vote?) {

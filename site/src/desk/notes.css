@@ -1,4 +1,4 @@
-.notes { --pencil: #6246c8; grid-area: notes; display: grid; grid-template: 1fr auto / 7.2rem 1fr; padding: 0.6rem 0.9rem 0.5rem; font-size: 0.78rem; line-height: 1; }
+.notes { grid-area: notes; display: grid; grid-template: 1fr auto / 7.2rem 1fr; padding: 0.6rem 0.9rem 0.5rem; font-size: 0.78rem; line-height: 1; }
 
 /* The two columns line up because their rows stretch in the same way. */
 .labels, .chart { position: relative; display: flex; flex-direction: column; min-width: 0; white-space: nowrap; }

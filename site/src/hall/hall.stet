@@ -18,7 +18,7 @@ pub view Hall() {
       for index, delegate in @delegates { <Seat index={index} delegate={delegate}/> }
       <scenery.Table/>
       <g transform="translate({seating.middle} 188) scale(1.08)">
-        <Chair votes_called={game.today.votes().size}/>
+        <Chair votes_called={game.called.size}/>
       </g>
       for delegate in @delegates {
         for at, seen in delegate.watches key at { <Sightline seen={seen} watcher={delegate}/> }

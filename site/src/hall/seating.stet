@@ -49,19 +49,21 @@ pub fn anchor(delegates: [Delegate], person: Person) -> Point {
 // A quadratic Bézier curve.
 pub data Curve { from: Point, control: Point, to: Point }
 
-// The way that a yawn takes from `seen` to `watcher`. One between two delegates dips toward the
-// floor, to keep clear of the place cards.
+// The way that a yawn takes from `seen` to `watcher`.
 pub fn sightline(delegates: [Delegate], seen: Person, watcher: Person) -> Curve {
   (from, to) = (anchor(delegates, seen), anchor(delegates, watcher))
-  halfway = from.toward(to, 0.5)
-  dip = 34.0 + min((to.x - from.x).abs() * 0.12, 45.0)
-  control = if seen == :clerk {
-    Point { x: from.toward(to, 0.85).x, y: from.y + 10.0 }
-  } else {
-    Point { x: halfway.x, y: min(max(from.y, to.y) + dip, 385.0) }
-  }
+  beside_clerk = Point { x: from.toward(to, 0.85).x, y: from.y + 10.0 }
+  Curve { from, control: if seen == :clerk { beside_clerk } else { bend(from, to) }, to }
+}
 
-  Curve { from, control, to }
+// A line between two delegates dips to keep clear of the place cards, but one that crosses the hall
+// has to pass above the clerk's head.
+fn bend(from: Point, to: Point) -> Point {
+  halfway = from.toward(to, 0.5)
+  dipped = max(from.y, to.y) + 30.0 + (to.x - from.x).abs() * 0.2
+  crosses_hall = (from.x < middle) != (to.x < middle)
+  above_clerk = 670.0 - halfway.y
+  Point { x: halfway.x, y: if crosses_hall { min(dipped, above_clerk) } else { dipped } }
 }
 
 pub fn Curve.path(self) -> Text { "M{@from.text()} Q{@control.text()} {@to.text()}" }

@@ -1,7 +1,7 @@
 .speech { position: absolute; inset: 1.4cqw 3cqw auto; display: grid; place-items: center; min-height: 5.5cqw; }
 
 p { position: relative; padding: 0.45em 1em; color: var(--ink); box-shadow: 0 3px 12px #0005; animation: pop 180ms ease-out; }
-.memo { max-width: 54em; border-radius: 3px; background: #fff0a8; font-size: max(0.82rem, 1.65cqw); line-height: 1.3; }
+.memo { max-width: 54em; border-radius: 3px; background: var(--memo); font-size: max(0.82rem, 1.65cqw); line-height: 1.3; }
 
 .bubble { border-radius: 1.2em; background: #fff; font: max(0.95rem, 2.1cqw) / 1.2 var(--font-heading); text-align: center; }
 .bubble b { color: var(--tone); }

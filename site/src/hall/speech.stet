@@ -9,6 +9,8 @@ pub view Speech() {
   <div class="speech" role="status">
     if game.phase == :briefing {
       <p class="memo"><b>"Memo from the senior clerk: "</b> {game.today.day.briefing}</p>
+    } else if game.phase == :paused {
+      <p class="bubble">"A short recess. Nobody move."</p>
     } else if game.called.last() is some(vote)
         and game.today.room.beat < vote.item.beat + ruling_beats {
       <p class="bubble ruling" class.carried={vote.is_passed}>{wording.ruling(vote)}</p>
