@@ -33,5 +33,8 @@ pub data Delegate { key nation: Nation, watches: List<Person>, newspaper: Span? 
 pub fn Delegate.is_reading(self, beat: Int) -> Bool { @newspaper is some(span) and span.has(beat) }
 
 pub fn Delegate.sees(self, person: Person, beat: Int) -> Bool {
+  claim if result { @watches.has(person) }
+  claim if @newspaper is some(span) and span.from <= beat < span.to { not result }
+
   @watches.has(person) and not @is_reading(beat)
 }

@@ -54,11 +54,20 @@ pub fn Room.new(take delegates: List<Delegate>) -> Room {
 }
 
 pub fn Room.is_stretching(self, nation: Nation, beat: Int) -> Bool {
+  // Arms are up from the end of a delegate's own delay, for as long as their own stretch lasts.
+  claim result == @bouts.any(
+    it => it.nation == nation and 0 <= beat - it.caught - nation.delay < nation.stretch
+  )
+
   is_yawning(@yawns, @bouts, :delegate(nation), beat)
 }
 
 // The clerk yawns during the current beat.
-pub fn Room.yawn(edit self) { @yawns.push(@beat) }
+pub fn Room.yawn(edit self) {
+  claim identical(self, Room { ..old self, yawns: @yawns }) and @yawns == old @yawns + [@beat]
+
+  @yawns.push(@beat)
+}
 
 // Ends the current beat, in which everyone who could catch a yawn and saw one has caught it.
 pub fn Room.advance(edit self) {

@@ -61,6 +61,7 @@ fn Sitting.called(self) -> List<Item> { @day.agenda.filter(item => item.beat <= 
 pub fn Sitting.votes(self) -> List<Vote> {
   claim result.map(vote => vote.item) == @day.agenda.filter(item => item.beat <= @room.beat)
   claim every vote in result { vote.arms == votes.arms_raised(@room, vote.item.beat) }
+  claim every vote in result { vote.is_passed == votes.carries(@room, vote.item) }
 
   @called().map(item => votes.call(@room, item))
 }
@@ -71,7 +72,12 @@ pub fn Sitting.passed(self) -> List<Item> {
   @called().filter(item => votes.call(@room, item).is_passed)
 }
 
-pub fn Sitting.articles(self) -> List<Article> { treaty.draft(@passed().map(item => item.motion)) }
+pub fn Sitting.articles(self) -> List<Article> {
+  // There are just as many articles as there are clauses that the chair has declared passed.
+  claim result.size == @votes().count(it => it.is_passed and it.item.motion.kind == :clause)
+
+  treaty.draft(@passed().map(item => item.motion))
+}
 
 pub fn Sitting.worth(self) -> Int { treaty.worth(@articles()) }
 
