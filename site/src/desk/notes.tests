@@ -1,5 +1,5 @@
 import test_tabs { BrowserTab, css }
-import ../playing { open_game, play, wait_beats }
+import ../playing { open_game, open_game_after, play, wait_beats }
 
 with test_tabs
 
@@ -46,4 +46,29 @@ test "pointing at a vote's column sketches a yawn in that beat, until the clock 
   expect bar(tab, ".own .sketch") == "18 for 1" and tab.is_visible("If you yawn there")
   tab.press("space")
   expect bar(tab, ".own .sketch") == "0 for 1" and tab.is_visible("If you yawn now")
+}
+
+fn style(tab: BrowserTab, selector: Str) -> Text { tab.attribute(css(selector), "style") else "" }
+
+test "a seconder is ringed in their own lane, in the middle of their vote's column" {
+  // The third day has 36 beats, and the Isle of Nod has to second the vote in beat 15.
+  tab = open_game_after("[[],[]]")
+  expect tab.count(css(".lane .seconder")) == 3
+  expect style(tab, ".vote:nth-child(2)").contains("41.66")
+  expect style(tab, "[data-nation=nod] .seconder").contains("43.05")
+}
+
+test "the notes show when a newspaper is up, and who raises two arms" {
+  tab = open_game_after("[[],[],[],[]]")
+  expect bar(tab, "[data-nation=kipland] .reading") == "16 for 14"
+  expect tab.attribute(css("[data-nation=kipland] .sketch"), "height") == "0.4"
+  expect tab.attribute(css("[data-nation=pajamas] .sketch"), "height") == "0.8"
+}
+
+test "the stretches that a yawn would prevent are faded" {
+  tab = open_game_after("[[],[],[],[],[]]")
+  play(tab, [4], 24)
+  expect bar(tab, "[data-nation=lower_duvet] .preempted:nth-child(3) .stretch") == "33 for 3"
+  expect tab.count(css(".expected .ridiculous.passes")) == 3
+  expect tab.count(css(".sketched .ridiculous.passes")) == 0
 }
