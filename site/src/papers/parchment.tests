@@ -50,3 +50,18 @@ test "the treaty can be taken home as a file" {
 
     """
 }
+
+// The page runs as JavaScript, where the generator has to make the days that old_saves.tests pins.
+test "an old save of generated days still gives its treaty" {
+  tab = open_game_after("[[],[],[],[],[],[],[],[],[4,20,39],[2,14,30]]")
+  tab.click("Treaty")
+  expect tab.texts(css(".parchment h4")) == ["Day 9: Any Other Business", "Day 10: Matters Arising"]
+  expect tab.texts(css(".parchment ol li")) == [
+    "Seeds shall be stored for hard times, in every nation.",
+    "Glaciers shall be preserved.",
+    "Drinking water shall be kept clean.",
+    "Seeds shall be stored for hard times.",
+    "Volcanoes shall be corked.",
+    "Bees shall be individually licensed.",
+  ]
+}
