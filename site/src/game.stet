@@ -22,6 +22,13 @@ pub live called = @today.votes()
 // How the day will end if the clerk doesn't yawn again.
 pub live course = @today.played_out([])
 
+// The day that's played is the one that will be saved, and it's adjourned just when it's over.
+tested claim @today.day == conference.day(@number)
+tested claim (@phase == :adjourned) == @today.is_over()
+
+// The clock never owes a beat, so it can't race to catch up.
+tested claim 0.0 <= @fraction < 1.0
+
 pub fn press_the_button() {
   match @phase {
     :briefing | :paused => {

@@ -36,6 +36,23 @@ test "Space still yawns after a click on another button" {
   expect tab.is_visible("1 yawn left") and tab.count(css(".hint")) == 2
 }
 
+test "H shows and hides the hint" {
+  tab = open_game()
+  tab.press("h")
+  expect tab.count(css(".hint")) == 2
+  tab.press("h")
+  expect tab.count(css(".hint")) == 0
+}
+
+test "holding Space down doesn't spend a yawn" {
+  tab = open_game()
+  tab.key_down("space")
+  wait(1s)
+  tab.key_repeat("space")
+  tab.key_up("space")
+  expect tab.is_visible("Yawn") and tab.is_visible("2 yawns left")
+}
+
 test "keys don't reach the game while the handbook is open" {
   tab = open_game()
   play(tab, [], 1)

@@ -1,0 +1,81 @@
+import test_tabs { css, wait }
+import ./playing { begin, open_game, play, wait_beats }
+
+with test_tabs
+
+// On the first day, the first vote is in beat 10.
+
+test "the conference waits whenever the window loses the focus, until the clerk resumes" {
+  tab = open_game()
+  begin(tab)
+  for _ in 0..2 {
+    wait_beats(4)
+    tab.hide()
+    tab.show()
+    wait_beats(12)
+    expect tab.is_visible("A short recess. Nobody move.") and tab.count(css(".outcome")) == 0
+    tab.click("Resume")
+  }
+
+  wait_beats(1)
+  expect tab.count(css(".outcome")) == 0
+  wait_beats(1)
+  expect tab.count(css(".outcome")) == 1
+}
+
+test "a visit to another window neither begins a day nor reopens one" {
+  tab = open_game()
+  tab.hide()
+  tab.show()
+  play(tab, [], 29)
+  tab.hide()
+  tab.show()
+  tab.press("escape")
+  expect tab.is_visible("Play again")
+}
+
+test "a long gap between frames counts as a quarter of a second" {
+  // So ten beats of 750 ms take 30 frames. A wait ends with a frame, so these are whole seconds.
+  tab = open_game()
+  tab.set_frame_rate(1)
+  tab.click("Begin the sitting")
+  wait(29s)
+  expect tab.count(css(".outcome")) == 0
+  wait(1s)
+  expect tab.count(css(".outcome")) == 1
+}
+
+test "each pace has its own length of beat, however fast the frames come" {
+  (presses, beat) = each((0, 750ms), (1, 350ms), (2, 1300ms))
+  tab = open_game()
+  tab.set_frame_rate(each(5, 30))
+  for _ in 0..presses { tab.click(css("[aria-label^=Pace]")) }
+  tab.click("Begin the sitting")
+  wait(beat * 10 - 100ms)
+  expect tab.count(css(".outcome")) == 0
+  wait(550ms)
+  expect tab.count(css(".outcome")) == 1
+}
+
+test "P pauses and resumes a sitting, but doesn't begin one" {
+  tab = open_game()
+  tab.press("p")
+  play(tab, [], 9)
+  tab.press("p")
+  wait_beats(3)
+  expect tab.is_visible("Resume") and tab.count(css(".outcome")) == 0
+  tab.press("p")
+  wait_beats(1)
+  expect tab.is_visible("Yawn") and tab.count(css(".outcome")) == 1
+}
+
+test "a day that's abandoned isn't saved, even after its last vote" {
+  tab = open_game()
+  play(tab, [6, 21], 28)
+  expect tab.texts(css(".agenda .score")) == ["+5 of 5"]
+  if each(true, false) { tab.press("r") } else { tab.reload() }
+  wait_beats(2)
+  expect tab.is_visible("Opening Remarks") and tab.stored(:local, "diary") is none
+  play(tab, [5, 22], 29)
+  expect tab.stored(:local, "diary") == `{"best_yawns":[[5,22]]}`
+}
