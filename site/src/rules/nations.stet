@@ -30,9 +30,20 @@ pub fn Span.has(self, beat: Int) -> Bool { @from <= beat < @to }
 // A delegate sees only the people that they watch, and sees nobody while behind a newspaper.
 pub data Delegate { key nation: Nation, watches: List<Person>, newspaper: Span? = none }
 
-pub fn Delegate.is_reading(self, beat: Int) -> Bool { @newspaper is some(span) and span.has(beat) }
+// The claims' own account of seeing, which shares no helper with the code below.
+pub spec fn is_in_view(delegate: Delegate, person: Person, beat: Int) -> Bool {
+  if delegate.newspaper is some(span) and span.from <= beat < span.to { return false }
+  any watched in delegate.watches { watched == person }
+}
+
+pub fn Delegate.is_reading(self, beat: Int) -> Bool {
+  claim result == (@newspaper is some(span) and span.from <= beat < span.to)
+
+  @newspaper is some(span) and span.has(beat)
+}
 
 pub fn Delegate.sees(self, person: Person, beat: Int) -> Bool {
+  claim result == is_in_view(self, person, beat)
   claim if result { @watches.has(person) }
   claim if @newspaper is some(span) and span.from <= beat < span.to { not result }
 

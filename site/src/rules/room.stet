@@ -1,5 +1,5 @@
 // How yawns spread around the table, a beat at a time.
-import ./nations { Delegate, Nation, Person }
+import ./nations { Delegate, Nation, Person, is_in_view }
 
 // One delegate's yawn, from the beat when it's caught to the beat when immunity has worn off.
 pub data Bout { nation: Nation, source: Person, caught: Int, starts: Int, ends: Int, recovers: Int }
@@ -8,12 +8,6 @@ pub fn Bout.is_stretching(self, beat: Int) -> Bool { @starts <= beat < @ends }
 
 // From catching a yawn until they recover, a delegate can't catch another.
 pub fn Bout.covers(self, beat: Int) -> Bool { @caught <= beat < @recovers }
-
-spec fn keeps_personal_time(bout: Bout) -> Bool {
-  bout.starts == bout.caught + bout.nation.delay
-    and bout.ends == bout.starts + bout.nation.stretch
-    and bout.recovers == bout.ends + bout.nation.immunity
-}
 
 fn is_yawning(yawns: [Int], bouts: [Bout], person: Person, beat: Int) -> Bool {
   match person {
@@ -26,6 +20,42 @@ fn is_occupied(bouts: [Bout], nation: Nation, beat: Int) -> Bool {
   bouts.any(bout => bout.nation == nation and bout.covers(beat))
 }
 
+// The spec functions say what the rules mean. They work from just the beat when a yawn was caught
+// and the nation's timing, and call none of the code, so a slip there can't change them too.
+
+spec fn keeps_personal_time(bout: Bout) -> Bool {
+  bout.starts == bout.caught + bout.nation.delay
+    and bout.ends == bout.starts + bout.nation.stretch
+    and bout.recovers == bout.ends + bout.nation.immunity
+}
+
+spec fn catches(bouts: [Bout], nation: Nation, beat: Int) -> Bool {
+  any bout in bouts { bout.nation == nation and bout.caught == beat }
+}
+
+// Arms are up from the end of a delegate's own delay, for as long as their own stretch lasts.
+pub spec fn has_arms_up(bouts: [Bout], nation: Nation, beat: Int) -> Bool {
+  any bout in bouts {
+    bout.nation == nation and 0 <= beat - bout.caught - nation.delay < nation.stretch
+  }
+}
+
+spec fn is_contagious(yawns: [Int], bouts: [Bout], person: Person, beat: Int) -> Bool {
+  match person {
+    :clerk => yawns.has(beat)
+    :delegate(nation) => has_arms_up(bouts, nation, beat)
+  }
+}
+
+// Every earlier yawn of theirs has run its course, to the end of its immunity.
+spec fn is_susceptible(bouts: [Bout], nation: Nation, beat: Int) -> Bool {
+  every bout in bouts {
+    if bout.nation == nation and bout.caught < beat {
+      beat - bout.caught >= nation.delay + nation.stretch + nation.immunity
+    }
+  }
+}
+
 // A room remembers every yawn so far, so its claims are about its whole history. `yawns` has the
 // beats when the clerk yawned.
 pub type Room {
@@ -34,12 +64,13 @@ pub type Room {
   pub readonly yawns: List<Int>,
   pub readonly bouts: List<Bout>,
 }
-  claim every bout in @bouts { bout.caught < @beat and keeps_personal_time(bout) }
+  claim @beat >= 0
+  claim every bout in @bouts { 0 <= bout.caught < @beat and keeps_personal_time(bout) }
   // A yawn is caught only from someone who is in view, and who is yawning at that moment.
   claim every bout in @bouts {
-    @delegates.any(it => it.nation == bout.nation and it.sees(bout.source, bout.caught))
+    @delegates.any(it => it.nation == bout.nation and is_in_view(it, bout.source, bout.caught))
   }
-  claim every bout in @bouts { is_yawning(@yawns, @bouts, bout.source, bout.caught) }
+  claim every bout in @bouts { is_contagious(@yawns, @bouts, bout.source, bout.caught) }
   // Nobody catches a yawn until the immunity from their last one has worn off.
   claim every later in 0..@bouts.size {
     every earlier in 0..later {
@@ -48,16 +79,28 @@ pub type Room {
       }
     }
   }
+  // Nobody is spared. So immunity ends on time, and a newspaper is no help once it's down.
+  claim every beat in 0..@beat {
+    every delegate in @delegates {
+      every person in delegate.watches {
+        if is_in_view(delegate, person, beat)
+            and is_contagious(@yawns, @bouts, person, beat)
+            and is_susceptible(@bouts, delegate.nation, beat) {
+          catches(@bouts, delegate.nation, beat)
+        }
+      }
+    }
+  }
 
 pub fn Room.new(take delegates: List<Delegate>) -> Room {
+  claim result.delegates == old delegates and result.beat == 0
+  claim result.yawns.is_empty() and result.bouts.is_empty()
+
   Room { delegates, beat: 0, yawns: [], bouts: [] }
 }
 
 pub fn Room.is_stretching(self, nation: Nation, beat: Int) -> Bool {
-  // Arms are up from the end of a delegate's own delay, for as long as their own stretch lasts.
-  claim result == @bouts.any(
-    it => it.nation == nation and 0 <= beat - it.caught - nation.delay < nation.stretch
-  )
+  claim result == has_arms_up(@bouts, nation, beat)
 
   is_yawning(@yawns, @bouts, :delegate(nation), beat)
 }
@@ -73,15 +116,6 @@ pub fn Room.yawn(edit self) {
 pub fn Room.advance(edit self) {
   claim @beat == old @beat + 1 and @delegates == old @delegates and @yawns == old @yawns
 
-  // Nobody who sees a yawn is spared, unless they're still in the course of another.
-  claim every delegate in @delegates {
-    every person in delegate.watches {
-      if delegate.sees(person, old @beat) and is_yawning(@yawns, old @bouts, person, old @beat) {
-        is_occupied(@bouts, delegate.nation, old @beat)
-      }
-    }
-  }
-
   // No arm goes up or comes down in a beat that the chair may already have counted.
   claim every nation: Nation {
     every beat in 0..=old @beat {
@@ -89,7 +123,19 @@ pub fn Room.advance(edit self) {
     }
   }
 
-  for delegate in @delegates {
+  for seat, delegate in @delegates {
+    invariant every bout in old @bouts { @bouts.has(bout) }
+    invariant every bout in @bouts { bout.caught == @beat or (old @bouts).has(bout) }
+    invariant every done in @delegates[..seat] {
+      every person in done.watches {
+        if is_in_view(done, person, @beat)
+            and is_contagious(@yawns, old @bouts, person, @beat)
+            and is_susceptible(old @bouts, done.nation, @beat) {
+          catches(@bouts, done.nation, @beat)
+        }
+      }
+    }
+
     if delegate.is_reading(@beat) or is_occupied(@bouts, delegate.nation, @beat) { continue }
     seen = delegate.watches.first_where(person => is_yawning(@yawns, @bouts, person, @beat))
     if seen is some(source) { @bouts.push(catch_yawn(delegate.nation, source, @beat)) }
@@ -109,6 +155,11 @@ pub type Mood = alert | drowsy | stretching | immune
 pub fn Room.mood(self, nation: Nation) -> Mood {
   // The arms that are drawn are the arms that are counted.
   claim (result == :stretching) == @is_stretching(nation, @beat)
+
+  // A delegate looks alert just when they can catch a yawn, and drowsy just when one is on its way.
+  claim (result == :alert) == is_susceptible(@bouts, nation, @beat)
+  claim (result == :drowsy)
+    == @bouts.any(it => it.nation == nation and @beat - it.caught < nation.delay)
 
   bout = @bouts.first_where(it => it.nation == nation and it.covers(@beat)) else return :alert
   if @beat < bout.starts { :drowsy } else if @beat < bout.ends { :stretching } else { :immune }
