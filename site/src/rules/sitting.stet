@@ -62,6 +62,7 @@ pub fn Sitting.votes(self) -> List<Vote> {
   claim result.map(vote => vote.item) == @day.agenda.filter(item => item.beat <= @room.beat)
   claim every vote in result { vote.arms == votes.arms_raised(@room, vote.item.beat) }
   claim every vote in result { vote.is_passed == votes.carries(@room, vote.item) }
+  claim every vote in result { vote.in_favor == votes.ayes(@room, vote.item.beat) }
 
   @called().map(item => votes.call(@room, item))
 }

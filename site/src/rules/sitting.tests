@@ -48,3 +48,12 @@ test "a later yawn never changes a vote that has been called" {
   second = each(2..16)
   expect replay(day, [0, second]).votes()[..second + 1] == replay(day, [0]).votes()[..second + 1]
 }
+
+test "of several seconders, just those whose arms are down are missing" {
+  seconded = Item { beat: 0, motion: ships, needs: 1, seconders: [:pajamas, :kipland] }
+  counted = replay(day_with(List.filled_by(6, beat => Item { ..seconded, beat })), [0]).votes()
+  expect counted[1].missing_seconders() == [:pajamas, :kipland]
+  expect counted[3].missing_seconders() == [:pajamas]
+  expect counted[5].missing_seconders() == [:kipland]
+  expect counted.filter(it => it.is_passed).map(it => it.item.beat) == [4]
+}

@@ -14,6 +14,11 @@ pub spec fn arms_raised(room: Room, beat: Int) -> Int {
   room.delegates.sum(it => if room.is_stretching(it.nation, beat) { it.nation.arms } else { 0 })
 }
 
+// Those who are stretching, in the order of their seats.
+pub spec fn ayes(room: Room, beat: Int) -> [Nation] {
+  room.delegates.filter(it => room.is_stretching(it.nation, beat)).map(it => it.nation)
+}
+
 pub spec fn carries(room: Room, item: Item) -> Bool {
   arms_raised(room, item.beat) >= item.needs
     and item.seconders.all(nation => room.is_stretching(nation, item.beat))
@@ -23,12 +28,28 @@ pub fn call(room: Room, item: Item) -> Vote {
   claim result.item == item
   claim result.arms == arms_raised(room, item.beat)
   claim result.is_passed == carries(room, item)
+  claim result.in_favor == ayes(room, item.beat)
+
+  // The chair never blames a seconder whose arm was up, and never overlooks one whose arm wasn't.
+  claim every nation: Nation {
+    result.missing_seconders().has(nation)
+      == (item.seconders.has(nation) and not room.is_stretching(nation, item.beat))
+  }
+
+  // If a motion has enough arms and still fails, he has someone to name.
+  claim if result.arms >= item.needs { result.is_passed == result.missing_seconders().is_empty() }
 
   // The chair never makes up a vote in a room where nobody has caught a yawn.
   claim if room.bouts.is_empty() { result.arms == 0 }
 
   var in_favor = List<Nation>(), arms = 0
-  for delegate in room.delegates {
+  for seat, delegate in room.delegates {
+    invariant every nation: Nation {
+      in_favor.has(nation)
+        == (room.is_stretching(nation, item.beat)
+          and room.delegates[..seat].any(it => it.nation == nation))
+    }
+
     if room.is_stretching(delegate.nation, item.beat) {
       in_favor.push(delegate.nation)
       arms += delegate.nation.arms
@@ -40,5 +61,9 @@ pub fn call(room: Room, item: Item) -> Vote {
 }
 
 pub fn Vote.missing_seconders(self) -> List<Nation> {
+  claim every nation: Nation {
+    result.has(nation) == (@item.seconders.has(nation) and not @in_favor.has(nation))
+  }
+
   @item.seconders.filter(nation => not @in_favor.has(nation))
 }
