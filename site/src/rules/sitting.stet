@@ -1,7 +1,7 @@
 // One day of the conference, as it's played.
 import ./nations { Delegate }
 import ./room { Room }
-import ./treaty { Article }
+import ./treaty { Article, Motion }
 import ./votes { Item, Vote }
 
 // The clerk needs this many beats between yawns, so that a double click doesn't waste one.
@@ -68,12 +68,36 @@ pub fn Sitting.votes(self) -> List<Vote> {
 }
 
 pub fn Sitting.passed(self) -> List<Item> {
-  claim result == @called().filter(item => votes.carries(@room, item))
+  claim result == @day.agenda
+    .filter(item => item.beat <= @room.beat)
+    .filter(item => votes.carries(@room, item))
 
   @called().filter(item => votes.call(@room, item).is_passed)
 }
 
+// The motions whose votes have come up and had the arms that they needed, in the agenda's order.
+pub spec fn Sitting.carried(self) -> [Motion] {
+  @day.agenda
+    .filter(item => item.beat <= @room.beat)
+    .filter(item => votes.carries(@room, item))
+    .map(item => item.motion)
+}
+
 pub fn Sitting.articles(self) -> List<Article> {
+  claim treaty.is_treaty_of(result, @carried())
+
+  // No words get into the treaty from a motion that failed, or whose vote is still to come.
+  claim every article in result {
+    every phrase in article.terms {
+      any item in @day.agenda {
+        item.beat <= @room.beat
+          and votes.carries(@room, item)
+          and item.motion.subject == article.subject
+          and item.motion.phrase == phrase
+      }
+    }
+  }
+
   // There are just as many articles as there are clauses that the chair has declared passed.
   claim result.size == @votes().count(it => it.is_passed and it.item.motion.kind == :clause)
 

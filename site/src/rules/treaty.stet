@@ -56,6 +56,14 @@ fn amend(first: Motion, later: [Motion]) -> Article {
     phrase == first.phrase or later.any(it => it.subject == first.subject and it.phrase == phrase)
   }
 
+  // Nothing but a later rewording can take away the words of an amendment that passed.
+  claim every at in 0..later.size {
+    if later[at].kind != :clause and later[at].subject == first.subject {
+      result.terms.has(later[at].phrase)
+        or later[at + 1..].any(it => it.kind == :rewording and it.subject == first.subject)
+    }
+  }
+
   var terms: List<Phrase> = [first.phrase]
   for motion in later {
     if motion.kind == :clause or motion.subject != first.subject { continue }
@@ -70,13 +78,22 @@ spec fn count_clauses(motions: [Motion]) -> Int { motions.count(it => it.kind ==
 
 // The treaty has an article for each passed clause, in order, with the amendments that passed after
 // it. An amendment to a clause that didn't pass has no effect.
-pub fn draft(passed: [Motion]) -> List<Article> {
-  claim result.size == count_clauses(passed)
-  claim every at in 0..passed.size {
+pub spec fn is_treaty_of(articles: [Article], passed: [Motion]) -> Bool {
+  articles.size == count_clauses(passed) and every at in 0..passed.size {
     if passed[at].kind == :clause {
-      result.get(count_clauses(passed[..at])) is some(article)
+      articles.get(count_clauses(passed[..at])) is some(article)
         and article.subject == passed[at].subject
+        and article.original == passed[at].phrase
         and article.terms == terms_after(passed[at], passed[at + 1..])
+    }
+  }
+}
+
+pub fn draft(passed: [Motion]) -> List<Article> {
+  claim is_treaty_of(result, passed)
+  claim every article in result {
+    every phrase in article.terms {
+      passed.any(it => it.subject == article.subject and it.phrase == phrase)
     }
   }
 
