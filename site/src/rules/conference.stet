@@ -4,7 +4,7 @@ import random { Rng }
 import ./nations { Delegate, Nation, Person, Span }
 import ./room { Room }
 import ./scripted_days
-import ./sitting { Day }
+import ./sitting { Day, has_one_seat_each, is_in_order }
 import ./topics { Topic }
 import ./treaty { Motion, clause }
 import ./votes { Item }
@@ -19,6 +19,8 @@ const choices_in_slot = 3
 const useful_slots = 4
 
 pub fn day(number: DayNumber) -> Day {
+  claim is_in_order(result.agenda) and has_one_seat_each(result.delegates)
+
   if scripted_days.all.get(number - 1) is some(scripted) { return scripted }
 
   var rng = random.new(number)
@@ -36,6 +38,8 @@ pub fn day(number: DayNumber) -> Day {
 
 // Two neighbors face the clerk, and everyone else watches someone who sits nearer to those two.
 fn invite(edit rng: Rng) -> List<Delegate> {
+  claim has_one_seat_each(result)
+
   count = 6 + rng.below(5)
   guests = rng.sample(Nation.all, count)
   left = 1 + rng.below(count - 3)
@@ -70,8 +74,15 @@ data Showing { beat: Int, raised: List<Nation> }
 
 fn Showing.arms(self) -> Int { @raised.sum(nation => nation.arms) }
 
+spec fn is_in_slot(beat: Int, slot: Int) -> Bool {
+  0 <= beat - first_slot - slot * slot_length < choices_in_slot
+}
+
 // The beats at which a slot's vote could be, from the one with the fewest arms up to the most.
 fn showings(rehearsal: Room, slot: Int) -> List<Showing> {
+  claim result.size == choices_in_slot
+  claim every showing in result { is_in_slot(showing.beat, slot) }
+
   present = rehearsal.delegates.map(it => it.nation)
   found = List.filled_by(choices_in_slot, offset => {
     beat = first_slot + slot * slot_length + offset
@@ -84,6 +95,8 @@ fn showings(rehearsal: Room, slot: Int) -> List<Showing> {
 // The liveliest slots get useful motions, which just pass. The rest get ridiculous ones, which
 // just fail.
 fn fit_agenda(edit rng: Rng, rehearsal: Room) -> List<Item> {
+  claim every slot in 0..result.size { is_in_slot(result[slot].beat, slot) }
+
   choices = List.filled_by(slots, slot => showings(rehearsal, slot))
   peaks = choices.map(it => it[choices_in_slot - 1])
   liveliest = peaks.sorted_by(it => -it.arms())

@@ -20,7 +20,28 @@ pub data Day {
   solution: List<Int>,
 }
 
-pub fn Day.length(self) -> Int { (@agenda.last()?.beat else 0) + closing_remarks }
+// The votes come in the agenda's order, so an amendment that's further down it is a later one.
+pub spec fn is_in_order(agenda: [Item]) -> Bool {
+  every later in 0..agenda.size {
+    every earlier in 0..later { agenda[earlier].beat < agenda[later].beat }
+  }
+}
+
+// A nation with two seats would have its arms counted twice.
+pub spec fn has_one_seat_each(delegates: [Delegate]) -> Bool {
+  every later in 0..delegates.size {
+    every earlier in 0..later { delegates[earlier].nation != delegates[later].nation }
+  }
+}
+
+pub fn Day.length(self) -> Int {
+  // The day never ends before a vote.
+  claim if is_in_order(@agenda) {
+    every item in @agenda { item.beat < result }
+  }
+
+  (@agenda.last()?.beat else 0) + closing_remarks
+}
 
 pub fn Day.allowance(self) -> Int { @solution.size }
 
