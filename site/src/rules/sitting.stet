@@ -1,5 +1,5 @@
 // One day of the conference, as it's played.
-import ./nations { Delegate }
+import ./nations { Delegate, Nation }
 import ./room { Room }
 import ./treaty { Article, Motion }
 import ./votes { Item, Vote }
@@ -34,7 +34,14 @@ pub spec fn has_one_seat_each(delegates: [Delegate]) -> Bool {
   }
 }
 
+pub spec fn adjournment(day: Day) -> Int {
+  last = day.agenda.last() else return closing_remarks
+  last.beat + closing_remarks
+}
+
 pub fn Day.length(self) -> Int {
+  claim result == adjournment(self)
+
   // The day never ends before a vote.
   claim if is_in_order(@agenda) {
     every item in @agenda { item.beat < result }
@@ -47,11 +54,27 @@ pub fn Day.allowance(self) -> Int { @solution.size }
 
 pub fn Day.best_worth(self) -> Int { replay(self, @solution).worth() }
 
+// The clerk gets no more yawns than the day allows, all while it lasts, and none in two beats
+// running.
+pub spec fn is_allowed(day: Day, yawns: [Int]) -> Bool {
+  yawns.size <= day.solution.size
+    and (every beat in yawns { 0 <= beat < adjournment(day) })
+    and every later in 0..yawns.size {
+      every earlier in 0..later { yawns[earlier] + 1 < yawns[later] }
+    }
+}
+
 pub type Sitting { pub readonly day: Day, pub readonly room: Room }
   claim @room.delegates == @day.delegates
-  claim @room.yawns.size <= @day.allowance()
+  claim is_allowed(@day, @room.yawns)
+  claim every beat in @room.yawns { beat <= @room.beat }
+  claim @room.beat <= max(0, adjournment(@day))
 
-pub fn Sitting.new(day: Day) -> Sitting { Sitting { day, room: Room(day.delegates) } }
+pub fn Sitting.new(day: Day) -> Sitting {
+  claim result.day == day and result.room.beat == 0 and result.room.yawns.is_empty()
+
+  Sitting { day, room: Room(day.delegates) }
+}
 
 pub fn Sitting.is_over(self) -> Bool { @room.beat >= @day.length() }
 
@@ -65,14 +88,41 @@ pub fn Sitting.can_yawn(self) -> Bool {
   @yawns_left() > 0 and not @is_out_of_breath() and not @is_over()
 }
 
+// No arm has gone up or come down in a beat that the chair may already have counted.
+spec fn keeps_the_past(before: Room, after: Room) -> Bool {
+  every nation: Nation {
+    every beat in 0..=before.beat {
+      room.has_arms_up(after.bouts, nation, beat) == room.has_arms_up(before.bouts, nation, beat)
+    }
+  }
+}
+
 // Returns false if the clerk can't yawn now.
 pub fn Sitting.yawn(edit self) -> Bool {
+  claim result == is_allowed(@day, old @room.yawns + [@room.beat])
+  claim if result {
+    @room.yawns == old @room.yawns + [@room.beat]
+  } else {
+    identical(self, old self)
+  }
+
+  claim @day == old @day and @room.beat == old @room.beat and @room.bouts == old @room.bouts
+
   if not @can_yawn() { return false }
   @room.yawn()
   true
 }
 
 pub fn Sitting.advance(edit self) {
+  claim @day == old @day and @room.yawns == old @room.yawns
+  claim if old @room.beat < adjournment(@day) {
+    @room.beat == old @room.beat + 1
+  } else {
+    identical(self, old self)
+  }
+
+  claim keeps_the_past(old @room, @room)
+
   if not @is_over() { @room.advance() }
 }
 
@@ -127,9 +177,36 @@ pub fn Sitting.articles(self) -> List<Article> {
 
 pub fn Sitting.worth(self) -> Int { treaty.worth(@articles()) }
 
+spec fn has_a_yawn_ready(played: Sitting, beat: Int) -> Bool {
+  beat < adjournment(played.day)
+    and played.room.yawns.count(it => it < beat) < played.day.solution.size
+    and played.room.yawns.all(it => it != beat - 1)
+}
+
 // How the sitting would end if, from here on, the clerk tried to yawn at just these beats.
 pub fn Sitting.played_out(take self, yawns: [Int]) -> Sitting {
+  claim terminates
+  claim result.day == old @day and result.room.beat == max(0, adjournment(result.day))
+  claim keeps_the_past(old @room, result.room)
+
+  // The yawns so far stay, and one that's tried is released unless the clerk can't yawn just then.
+  claim every beat: Int {
+    result.room.yawns.has(beat)
+      == ((old @room.yawns).has(beat)
+        or (beat >= old @room.beat and yawns.has(beat) and has_a_yawn_ready(result, beat)))
+  }
+
   while not @is_over() {
+    invariant @room.beat >= old @room.beat and @day == old @day
+    invariant every beat in @room.yawns { beat < @room.beat or (old @room.yawns).has(beat) }
+    invariant every beat: Int {
+      @room.yawns.has(beat)
+        == ((old @room.yawns).has(beat)
+          or (old @room.beat <= beat < @room.beat
+            and yawns.has(beat)
+            and has_a_yawn_ready(self, beat)))
+    }
+
     if yawns.has(@room.beat) { _ = @yawn() }
     @advance()
   }
