@@ -164,3 +164,41 @@ pub fn Room.mood(self, nation: Nation) -> Mood {
   bout = @bouts.first_where(it => it.nation == nation and it.covers(@beat)) else return :alert
   if @beat < bout.starts { :drowsy } else if @beat < bout.ends { :stretching } else { :immune }
 }
+
+// Who stretches when depends on nothing but the delegates and the clerk's yawns.
+pub proof fn same_yawns_raise_same_arms(one: Room, other: Room) {
+  require one.delegates == other.delegates and one.yawns == other.yawns and one.beat == other.beat
+  claim every nation: Nation {
+    every beat: Int {
+      has_arms_up(one.bouts, nation, beat) == has_arms_up(other.bouts, nation, beat)
+    }
+  }
+
+  same_catches_before(one, other, one.beat)
+}
+
+// Each yawn that was caught in `other` before that beat was caught in `one` too.
+spec fn has_catches_of(one: Room, other: Room, until: Int) -> Bool {
+  every bout in other.bouts {
+    if bout.caught < until { catches(one.bouts, bout.nation, bout.caught) }
+  }
+}
+
+// By induction on the beats, since who catches a yawn in one depends only on those before it.
+proof fn same_catches_before(one: Room, other: Room, until: Int) {
+  require one.delegates == other.delegates and one.yawns == other.yawns and one.beat == other.beat
+  require 0 <= until <= one.beat
+  claim has_catches_of(one, other, until) and has_catches_of(other, one, until)
+
+  if until > 0 {
+    same_catches_before(one, other, until - 1)
+    next_catches(one, other, until - 1)
+    next_catches(other, one, until - 1)
+  }
+}
+
+proof fn next_catches(one: Room, other: Room, beat: Int) {
+  require one.delegates == other.delegates and one.yawns == other.yawns and 0 <= beat < one.beat
+  require has_catches_of(one, other, beat) and has_catches_of(other, one, beat)
+  claim has_catches_of(one, other, beat + 1)
+}

@@ -196,6 +196,11 @@ pub fn Sitting.played_out(take self, yawns: [Int]) -> Sitting {
         or (beat >= old @room.beat and yawns.has(beat) and has_a_yawn_ready(result, beat)))
   }
 
+  // Yawns that a clerk could really have made are all released, in their order.
+  spec is_rerun =
+    old @room.beat == 0 and (old @room.yawns).is_empty() and is_allowed(old @day, yawns)
+  claim if is_rerun { result.room.yawns == yawns }
+
   while not @is_over() {
     invariant @room.beat >= old @room.beat and @day == old @day
     invariant every beat in @room.yawns { beat < @room.beat or (old @room.yawns).has(beat) }
@@ -205,6 +210,12 @@ pub fn Sitting.played_out(take self, yawns: [Int]) -> Sitting {
           or (old @room.beat <= beat < @room.beat
             and yawns.has(beat)
             and has_a_yawn_ready(self, beat)))
+    }
+
+    invariant if is_rerun {
+      @room.yawns.size <= yawns.size
+        and @room.yawns == yawns[..@room.yawns.size]
+        and every beat in yawns[@room.yawns.size..] { beat >= @room.beat }
     }
 
     if yawns.has(@room.beat) { _ = @yawn() }
@@ -220,4 +231,26 @@ pub fn Sitting.with_yawn_at(self, beat: Int) -> Sitting? {
   if ending.yawns_left() < @yawns_left() { ending } else { none }
 }
 
-pub fn replay(day: Day, yawns: [Int]) -> Sitting { Sitting(day).played_out(yawns) }
+pub fn replay(day: Day, yawns: [Int]) -> Sitting {
+  claim terminates
+  claim result.day == day and result.room.beat == max(0, adjournment(day))
+  claim every beat in result.room.yawns { yawns.has(beat) }
+  claim if is_allowed(day, yawns) { result.room.yawns == yawns }
+
+  Sitting(day).played_out(yawns)
+}
+
+// A save holds only the yawns. Playing them again gives the treaty that the clerk saw being made.
+pub proof fn a_save_gives_its_treaty(played: Sitting) {
+  require played.is_over()
+  claim replay(played.day, played.room.yawns).articles() == played.articles()
+
+  again = replay(played.day, played.room.yawns)
+  room.same_yawns_raise_same_arms(played.room, again.room)
+  filter_same(
+    played.called(),
+    item => votes.carries(played.room, item),
+    item => votes.carries(again.room, item),
+  )
+  prove again.passed() == played.passed()
+}
