@@ -11,9 +11,15 @@ pub data Chapter { key heading: Text, first_number: Int, articles: List<Article>
 
 pub fn gather(sittings: [Sitting]) -> List<Chapter> {
   claim result.flat_map(it => it.articles) == sittings.flat_map(it => it.articles())
+  claim every at in 0..result.size {
+    result[at].first_number == 1 + result[..at].sum(it => it.articles.size)
+      and not result[at].articles.is_empty()
+  }
 
   var chapters = List<Chapter>(), first_number = 1
   for at, played in sittings {
+    invariant first_number == 1 + chapters.sum(it => it.articles.size)
+
     articles = played.articles()
     if articles.is_empty() { continue }
     chapters.push(Chapter { heading: "Day {at + 1}: {played.day.title}", first_number, articles })

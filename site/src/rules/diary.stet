@@ -3,6 +3,7 @@
 import json { Json }
 import ./conference { DayNumber }
 import ./sitting { Sitting }
+import ./treaty
 
 // `best_yawns` has the best attempt at each day that has been finished, starting with the first.
 pub data Diary { best_yawns: List<List<Int>> = [] }
@@ -11,10 +12,20 @@ pub Diary is Json
 pub fn Diary.next_day(self) -> DayNumber { @best_yawns.size + 1 }
 
 pub fn Diary.sittings(self) -> List<Sitting> {
+  // Each saved day is played to its end with its own yawns, and none is left out.
+  claim result.size == @best_yawns.size
+  claim every at in 0..result.size {
+    result[at] == sitting.replay(conference.day(at + 1), @best_yawns[at])
+  }
+
+  claim every played in result { played.is_over() }
+
   List.filled_by(@best_yawns.size, at => sitting.replay(conference.day(at + 1), @best_yawns[at]))
 }
 
 fn worth_of(number: DayNumber, yawns: [Int]) -> Int {
+  claim result == treaty.worth(sitting.replay(conference.day(number), yawns).articles())
+
   sitting.replay(conference.day(number), yawns).worth()
 }
 
@@ -28,6 +39,24 @@ pub fn Diary.record(edit self, number: DayNumber, yawns: List<Int>) {
 
   claim if number <= old @next_day() {
     @best_yawns.get(number - 1) is some(kept) and worth_of(number, kept) >= worth_of(number, yawns)
+  }
+
+  // The latest attempt is kept unless an earlier one was worth more, and no other day changes.
+  claim if number <= old @best_yawns.size {
+    earlier = (old @best_yawns)[number - 1]
+    @best_yawns[number - 1]
+      == if worth_of(number, earlier) > worth_of(number, yawns) { earlier } else { yawns }
+  }
+
+  claim every at in 0..old @best_yawns.size {
+    at == number - 1 or @best_yawns[at] == (old @best_yawns)[at]
+  }
+
+  // Finishing the newest day opens the next one, and nothing else does.
+  claim if number == old @best_yawns.size + 1 {
+    @best_yawns == old @best_yawns + [yawns]
+  } else {
+    @best_yawns.size == old @best_yawns.size
   }
 
   if number == @next_day() {

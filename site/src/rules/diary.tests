@@ -13,3 +13,21 @@ test "a diary that was edited by hand still plays by the rules" (diary: Diary) {
 }
 
 expect [-3, 0, 1, 4, 5, 9, 10].map(worth => stars(worth, 10)) == [0, 0, 1, 1, 2, 2, 3]
+
+test "of two attempts that are worth the same, the treaty has the later one's words" {
+  var diary = Diary {}
+  diary.record(1, [4, 16])
+  diary.record(1, [])
+  expect diary.sittings()[0].articles().is_empty()
+  diary.record(1, [4, 16])
+  expect diary.sittings()[0].articles().map(it => it.text())
+    == ["The war shall be called off.", "All geese shall be made admirals."]
+}
+
+test "an attempt is judged on its own day" {
+  // The second of these attempts would be a perfect one on the first day.
+  var diary = Diary { best_yawns: [[6], [], [], [15]] }
+  diary.record(4, [5, 15, 30])
+  diary.record(4, [6, 21])
+  expect diary.best_yawns == [[6], [], [], [5, 15, 30]]
+}
