@@ -42,3 +42,44 @@ test "two tabs that play at once keep the better result" {
 test "a diary that can't be read starts the conference afresh" {
   expect open_game_after("oops").is_visible("Opening Remarks")
 }
+
+test "an equal attempt takes the earlier one's place in the treaty" {
+  // Passing both the war's clause and the geese's is worth as much as passing nothing.
+  tab = open_game_after("[[]]")
+  tab.click("Days")
+  tab.click("Play day 1, Opening Remarks")
+  play(tab, [4, 16], 29)
+  expect tab.texts(css(".minutes .total")) == ["Worth 0 of a possible 5"]
+  tab.click("Read the treaty")
+  expect tab.texts(css(".parchment ol li"))
+    == ["The war shall be called off.", "All geese shall be made admirals."]
+}
+
+test "a day's save keeps what another tab has just saved, even before that's been heard of" {
+  tab = open_game()
+  play(tab, [6], 28)
+  tab.store(:local, "diary", `{"best_yawns":[[14],[4,20]]}`, is_heard: false)
+  wait_beats(1)
+  expect tab.stored(:local, "diary") == `{"best_yawns":[[6],[4,20]]}`
+}
+
+test "a day that couldn't be saved says so, and is saved along with the next" {
+  tab = open_game()
+  tab.set_storage_full(true)
+  play(tab, [6], 29)
+  expect tab.is_visible("Your changes couldn't be saved on this device.")
+  tab.set_storage_full(false)
+  tab.click("On to day 2")
+  play(tab, [4], 39)
+  expect tab.stored(:local, "diary") == `{"best_yawns":[[6],[4]]}`
+}
+
+test "in a long conference, any day so far can be chosen, and none beyond the next" {
+  set_time_limit(120s)
+  tab = open_game_after("[{"[],".repeat(25)}[]]")
+  tab.click("Days")
+  tab.click("Next page")
+  expect tab.texts(css("td:nth-child(1)")) == ["26", "27"]
+  tab.click("Play day 26, Further Remarks")
+  expect tab.is_visible("Agenda for day 26")
+}

@@ -65,3 +65,25 @@ test "an old save of generated days still gives its treaty" {
     "Bees shall be individually licensed.",
   ]
 }
+
+test "the file has each article as it was amended" {
+  tab = open_game_after("[[],[],[],[5,15,30]]")
+  tab.click("Treaty")
+  tab.click("Take it home")
+  expect tab.downloads()[0].text().lines()[4..7] == [
+    "Day 4: As Amended",
+    "1. Ships in distress shall be rescued at once, whatever their flag.",
+    "2. The great river shall be kept clean, from source to sea.",
+  ]
+}
+
+test "the amendments strike out the old words and add the new, in just the amended articles" {
+  tab = open_game_after("[[6,21],[],[],[5,15,30]]")
+  tab.click("Treaty")
+  tab.click("Amendments")
+  expect tab.texts(css("del")) == ["noted in the minutes"]
+  expect tab.texts(css("ins")) == ["rescued at once, whatever their flag", ", from source to sea"]
+  expect tab.count(css("[role=tabpanel] p")) == 2
+  tab.store(:local, "diary", `{"best_yawns":[[6,21]]}`)
+  expect tab.is_visible("Every article stands just as it was first passed.")
+}
