@@ -7,6 +7,14 @@ test "a vote that lacks only its seconder says so" {
   expect ruling(today.votes()[1]) == "2 arms, but nothing from Isle of Nod. The motion fails."
 }
 
+test "with just enough arms, it's the missing seconders who are named, and only those" {
+  today = Sitting(scripted_days.all[2])
+  item = Item { ..today.day.agenda[1], needs: 2, seconders: [:nod, :dozania, :torporia] }
+  vote = Vote { item, in_favor: [:espressia, :dozania], arms: 2, is_passed: false }
+  expect outcome(vote, today) == "Failed without Isle of Nod and Torporia"
+  expect ruling(vote) == "2 arms, but nothing from Isle of Nod and Torporia. The motion fails."
+}
+
 test "an amendment to a clause that failed is said to have had no effect" {
   today = sitting.replay(scripted_days.all[3], [15])
   expect outcome(today.votes()[2], today) == "Passed with 5 arms, but had nothing to amend"
@@ -18,4 +26,10 @@ test "a rider is read out after its clause, as that stands when the rider comes 
   expect lead_in(rider, Sitting(day)) == "Ships in distress shall be noted in the minutes, "
   expect lead_in(rider, sitting.replay(day, day.solution))
     == "Ships in distress shall be rescued at once, "
+}
+
+test "an amendment that passes after a rider isn't read out ahead of it" {
+  day = scripted_days.all[3]
+  expect lead_in(day.agenda[3], sitting.replay(day, day.solution))
+    == "The great river shall be kept clean, "
 }

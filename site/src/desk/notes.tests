@@ -48,6 +48,15 @@ test "pointing at a vote's column sketches a yawn in that beat, until the clock 
   expect bar(tab, ".own .sketch") == "0 for 1" and tab.is_visible("If you yawn now")
 }
 
+test "in a recess, pointing at a beat that has gone by sketches a yawn in this one" {
+  tab = open_game()
+  tab.resize(1366, 800)
+  play(tab, [], 20)
+  tab.click("Pause")
+  tab.point_at(css(".vote.ridiculous"), 5.0, 5.0)
+  expect bar(tab, ".own .sketch") == "20 for 1" and tab.is_visible("If you yawn now")
+}
+
 fn style(tab: BrowserTab, selector: Str) -> Text { tab.attribute(css(selector), "style") else "" }
 
 test "a seconder is ringed in their own lane, in the middle of their vote's column" {

@@ -1,5 +1,7 @@
 import test_tabs { css }
-import ../playing { open_game }
+import ../playing { begin, open_game, open_game_after, wait_beats }
+import ../rules/conference
+import ../rules/sitting
 
 test "a line of sight runs from whoever is seen to their watcher" with test_tabs {
   // San Siesta sits at the far left and watches Kipland, who watches the clerk in the middle.
@@ -7,4 +9,41 @@ test "a line of sight runs from whoever is seen to their watcher" with test_tabs
   expect tab.count(css(`.thread[d^="M350.5 "][d*=" 175.5 "]`)) == 1
   expect tab.count(css(`.thread[d^="M500.0 "][d*=" 350.5 "]`)) == 1
   expect tab.count(css(".thread")) == 4
+}
+
+test "in every beat, the hall and the agenda show what the rules say" with test_tabs {
+  set_time_limit(120s)
+
+  // The fifth day has two newspapers, and the tenth is a generated one with ten nations.
+  number = each(5, 10)
+  day = conference.day(number)
+  played = sitting.replay(day, day.solution)
+  tab = open_game_after("[{List.filled(number - 1, "[]").join(",")}]")
+  begin(tab)
+  for beat in 0..day.length() {
+    if day.solution.has(beat) { tab.click("Yawn") }
+    stretching =
+      day.delegates.map(it => it.nation).filter(it => played.room.is_stretching(it, beat))
+    titles = stretching.map(it => copy it.title)
+    expect tab.texts(css(".place-card.stretching")) == titles
+    expect tab.count(css(".arm.raised")) == stretching.sum(it => it.arms)
+    expect tab.attribute(css(".hall > svg"), "aria-label")
+      == if titles.is_empty() {
+        "Nobody is stretching."
+      } else {
+        "Stretching: {titles.join(", ")}."
+      }
+
+    readers = day.delegates.filter(it => it.is_reading(beat))
+    expect tab.count(css(".newspaper")) == readers.size
+    expect tab.count(css(".sightline.blocked")) == readers.sum(it => it.watches.size)
+
+    called = played.votes().filter(it => it.item.beat <= beat)
+    (passed, failed) = (called.filter(it => it.is_passed), called.filter(it => not it.is_passed))
+    expect tab.texts(css(".agenda .passed .motion b"))
+      == passed.map(it => it.item.motion.phrase.words)
+    expect tab.texts(css(".agenda .failed .motion b"))
+      == failed.map(it => it.item.motion.phrase.words)
+    wait_beats(1)
+  }
 }

@@ -13,6 +13,7 @@ pub fn expect_fair(day: Day) {
   present = day.delegates.map(it => it.nation)
   expect day.best_worth() == ceiling([], motions) and day.best_worth() > 0
   expect sitting.replay(day, day.solution).room.yawns == day.solution
+  expect 2 <= day.allowance() <= 3
   expect sitting.replay(day, []).articles().is_empty()
   expect Set.of(present).size == present.size and present.size <= 10
 
