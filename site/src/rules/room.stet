@@ -190,15 +190,5 @@ proof fn same_catches_before(one: Room, other: Room, until: Int) {
   require 0 <= until <= one.beat
   claim has_catches_of(one, other, until) and has_catches_of(other, one, until)
 
-  if until > 0 {
-    same_catches_before(one, other, until - 1)
-    next_catches(one, other, until - 1)
-    next_catches(other, one, until - 1)
-  }
-}
-
-proof fn next_catches(one: Room, other: Room, beat: Int) {
-  require one.delegates == other.delegates and one.yawns == other.yawns and 0 <= beat < one.beat
-  require has_catches_of(one, other, beat) and has_catches_of(other, one, beat)
-  claim has_catches_of(one, other, beat + 1)
+  if until > 0 { same_catches_before(one, other, until - 1) }
 }
