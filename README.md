@@ -23,35 +23,63 @@ newspapers and a yawn that goes round forever. After those, each day is made up 
 
 ## The rules
 
-The brief's three rules are kept in site/src/rules, which has no vars or views.
+The brief's three rules are kept in site/src/rules, which has no vars or views. They're proved for
+any delegates, agenda and yawns.
 
-1. **A delegate catches a yawn only from someone in view, and only when no longer immune.** It's
-   proved that each yawn was caught from someone who was being watched and was yawning just then,
-   with no newspaper in the way, and after the last immunity had worn off. It's also proved that
-   every yawn keeps its nation's timing, and that nobody who could catch one is spared (room.stet).
-2. **Each vote counts exactly the arms raised when it's called.** It's proved that the count is the
-   arms of those who are stretching in that beat, and that a motion passes just when it has enough
-   arms and its seconders. Nothing that happens later changes who was stretching then (votes.stet,
-   sitting.stet and room.stet).
-3. **The treaty contains every passed clause, with later amendments applied in order.** That's
-   proved for any list of passed motions, as is that an article has no phrase that wasn't voted into
-   it (treaty.stet). A day is proved to have as many articles as the chair passed clauses, and the
-   whole treaty to have all of its days' articles, in order. That a day hands its amendments to the
-   drafting is only tested, and so is turning an article into a sentence.
+1. **A delegate catches a yawn only from someone in view, and only when no longer immune.** Each
+   yawn was caught from someone who was being watched and was yawning just then, with no newspaper
+   in the way, and after the last immunity had worn off. Nobody who could catch one is spared, so
+   immunity ends on time, and a delegate sees again once the newspaper is down. Every yawn keeps its
+   nation's timing, and a delegate's mood is alert just when they could catch one. These claims have
+   their own definitions of seeing, yawning and immunity, and share none with the code (room.stet
+   and nations.stet).
+2. **Each vote counts exactly the arms raised when it's called.** Those in favor are just those who
+   are stretching in that beat, and the count is their arms. A motion passes just when it has enough
+   arms and its seconders, and the missing seconders are just those whose arms were down. Nothing
+   that happens later changes who was stretching then (votes.stet and sitting.stet).
+3. **The treaty contains every passed clause, with later amendments applied in order.** A day has an
+   article for each clause that has passed, in order, with the amendments that passed after it. Only
+   a later rewording can take an amendment's words away, and no words come from a motion that failed
+   (treaty.stet and sitting.stet). The whole treaty has all of its days' articles, in order, and
+   each chapter's numbers start where the last one's stopped (papers/chapters.stet).
 
-It's also proved that the clerk never gets more yawns than the day allows, and that playing a day
-again never lowers what it's worth in the treaty. That last proof assumes that a replay ends.
+These are proved too:
+
+- On every day, written or generated, the votes come in the agenda's order and before the
+  adjournment, and no nation has two seats (conference.stet).
+- The clerk can yawn just when the day isn't over, there's a yawn left, and there was none in this
+  beat or the one before. A sitting moves on a beat at a time until it's over (sitting.stet).
+- Replaying a finished day's yawns on the same day gives the same articles (sitting.stet), and the
+  diary replays each saved day with its own yawns (diary.stet).
+- Playing a day again never lowers what it's worth, or changes another day. Of two equal attempts
+  the later is kept, and only finishing the newest day opens another (diary.stet).
+
+### Where the proofs stop
+
+They stop at the values that the rules return. The page's own part, which is to run the clock, pass
+on the button, save the yawns and draw the result, is only tested. They take the nations' table and
+each day's contents as given. They're about calls that return: a replay is proved to end, but it
+isn't proved that it, or making up a day, never panics.
 
 These are only tested:
 
-- Following the hint wins the best treaty that the agenda allows. That's tried for the first 200
-  days, and for some later ones at random.
-- The page draws what the rules say: the arms, the lines of sight, the notes, the agenda, the
-  scores, the treaty and its download.
-- The controls, saving, two tabs at once, and the fit on a phone.
+- **Old saves keep their treaties.** rules/old_saves.tests pins the nations, the first 200 days and
+  some far later ones, and the treaty from a save of 100 days. A page test reads back a saved treaty
+  for days 9 and 10. If one of these fails, the change would rewrite people's treaties.
+- Following the hint wins the best treaty that the agenda allows, and the clerk gets two or three
+  yawns. Each amendment follows its one clause, and each nation that's watched has a seat, without
+  which the page would panic. That's tried for the first 200 days, and for some later ones at random.
+- Adding up what a treaty is worth, and its stars. The diary's proofs compare attempts by that sum.
+- Turning articles and votes into sentences, and finding the signatories.
+- The page draws what the rules say: the arms, the lines of sight, the notes and their sketch, the
+  agenda, the scores, the treaty and its download. For two whole days, the hall and the agenda are
+  compared with the rules in every beat.
+- The clock: each pace, the pause when the window loses the focus, and a long gap between frames.
+  The three `tested claim`s in game.stet are checked after each event of a page test.
+- The controls, saving, storage that's full, two tabs at once, and the fit on a phone.
 
-The sounds are run in a test, but nobody has listened to them. The pause when the window loses the
-focus isn't tested.
+No rule rests on a check at run time. The sounds are run in a test, but nothing checks which of them
+plays when, and nobody has listened to them.
 
 ## Where the brief was silent
 
@@ -63,8 +91,10 @@ focus isn't tested.
   clause failed, it has no effect.
 - Finishing a day opens the next, however badly it went. The treaty keeps the best attempt at each
   day, or the later of two equal ones. A reload abandons the sitting that's under way.
+- A sitting pauses when the window loses the focus, until the player resumes it. A gap between
+  frames counts as a quarter of a second at most, so no beat is skipped.
 - Only the beats of the yawns are saved, and the treaty is worked out from those. So a change to a
-  day, a nation or the generator changes the treaties that people have saved.
+  day, a nation or the generator would change the treaties that people have saved.
 
 ## The code
 
