@@ -30,9 +30,9 @@ any delegates, agenda and yawns.
    yawn was caught from someone who was being watched and was yawning just then, with no newspaper
    in the way, and after the last immunity had worn off. Nobody who could catch one is spared, so
    immunity ends on time, and a delegate sees again once the newspaper is down. Every yawn keeps its
-   nation's timing, and a delegate's mood is alert just when they could catch one. These claims have
-   their own definitions of seeing, yawning and immunity, and share none with the code (room.stet
-   and nations.stet).
+   nation's timing, and a delegate's mood is alert just when their last yawn has worn off. These
+   claims have their own definitions of seeing, yawning and immunity, and share none with the code
+   (room.stet and nations.stet).
 2. **Each vote counts exactly the arms raised when it's called.** Those in favor are just those who
    are stretching in that beat, and the count is their arms. A motion passes just when it has enough
    arms and its seconders, and the missing seconders are just those whose arms were down. Nothing
@@ -68,7 +68,7 @@ These are only tested:
   for days 9 and 10. If one of these fails, the change would rewrite people's treaties.
 - Following the hint wins the best treaty that the agenda allows, and the clerk gets two or three
   yawns. Each amendment follows its one clause, and each nation that's watched has a seat, without
-  which the page would panic. That's tried for the first 200 days, and for some later ones at random.
+  which the page would panic. That's tried for the first 200 days, and for later ones at random.
 - Adding up what a treaty is worth, and its stars. The diary's proofs compare attempts by that sum.
 - Turning articles and votes into sentences, and finding the signatories.
 - The page draws what the rules say: the arms, the lines of sight, the notes and their sketch, the
