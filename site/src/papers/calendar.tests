@@ -83,3 +83,13 @@ test "in a long conference, any day so far can be chosen, and none beyond the ne
   tab.click("Play day 26, Further Remarks")
   expect tab.is_visible("Agenda for day 26")
 }
+
+test "a day goes into the treaty even if the diary was erased while the page was open" {
+  tab = open_game_after("[[6,21],[4,20]]")
+  tab.store(:local, "diary", none, is_heard: each(true, false))
+  play(tab, [4, 21], 36)
+  tab.click("Read the treaty")
+  expect tab.texts(css(".parchment h4")) == ["Day 3: Is There a Seconder?"]
+  tab.reload()
+  expect tab.is_visible("Agenda for day 4")
+}
