@@ -37,9 +37,9 @@ pub fn Diary.record(edit self, number: DayNumber, yawns: List<Int>) {
     worth_of(at + 1, @best_yawns[at]) >= worth_of(at + 1, (old @best_yawns)[at])
   }
 
-  claim if number <= old @next_day() {
-    @best_yawns.get(number - 1) is some(kept) and worth_of(number, kept) >= worth_of(number, yawns)
-  }
+  // Whatever the diary held, a day that has been finished is in it, with at least this worth.
+  claim @best_yawns.get(number - 1) is some(kept)
+    and worth_of(number, kept) >= worth_of(number, yawns)
 
   // The latest attempt is kept unless an earlier one was worth more, and no other day changes.
   claim if number <= old @best_yawns.size {
@@ -52,11 +52,11 @@ pub fn Diary.record(edit self, number: DayNumber, yawns: List<Int>) {
     at == number - 1 or @best_yawns[at] == (old @best_yawns)[at]
   }
 
-  // Finishing the newest day opens the next one, and nothing else does.
-  claim if number == old @best_yawns.size + 1 {
-    @best_yawns == old @best_yawns + [yawns]
-  } else {
-    @best_yawns.size == old @best_yawns.size
+  // Finishing a day opens the next one and none beyond it. A first attempt is kept as it was
+  // played, and no yawns are made up for any other day.
+  claim @best_yawns.size == max(old @best_yawns.size, number)
+  claim every at in old @best_yawns.size..@best_yawns.size {
+    if at == number - 1 { @best_yawns[at] == yawns } else { @best_yawns[at].is_empty() }
   }
 
   if number == @next_day() {
