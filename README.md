@@ -51,8 +51,9 @@ These are proved too:
   beat or the one before. A sitting moves on a beat at a time until it's over (sitting.stet).
 - Replaying a finished day's yawns on the same day gives the same articles (sitting.stet), and the
   diary replays each saved day with its own yawns (diary.stet).
-- Playing a day again never lowers what it's worth, or changes another day. Of two equal attempts
-  the later is kept, and only finishing the newest day opens another (diary.stet).
+- Whatever the diary held, it keeps a finished day's attempt or a better one, and the later of two
+  equal ones. Playing a day again never lowers what it's worth, or changes another day. Finishing a
+  day opens the next, and none beyond it (diary.stet).
 
 ### Where the proofs stop
 
@@ -91,6 +92,8 @@ plays when, and nobody has listened to them.
   clause failed, it has no effect.
 - Finishing a day opens the next, however badly it went. The treaty keeps the best attempt at each
   day, or the later of two equal ones. A reload abandons the sitting that's under way.
+- If the browser loses earlier days while the page is open, the day that's finished is still saved.
+  The lost ones count as days without a yawn, and can be played again.
 - A sitting pauses when the window loses the focus, until the player resumes it. A gap between
   frames counts as a quarter of a second at most, so no beat is skipped.
 - Only the beats of the yawns are saved, and the treaty is worked out from those. So a change to a

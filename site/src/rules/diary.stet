@@ -59,10 +59,11 @@ pub fn Diary.record(edit self, number: DayNumber, yawns: List<Int>) {
     if at == number - 1 { @best_yawns[at] == yawns } else { @best_yawns[at].is_empty() }
   }
 
-  if number == @next_day() {
+  if number > @best_yawns.size {
+    // The browser may have lost the days before this one. They count as days without a yawn.
+    @best_yawns.grow_by(number - @next_day(), [])
     @best_yawns.push(yawns)
-  } else if @best_yawns.get(number - 1) is some(best)
-      and worth_of(number, yawns) >= worth_of(number, best) {
+  } else if worth_of(number, yawns) >= worth_of(number, @best_yawns[number - 1]) {
     @best_yawns[number - 1] = yawns
   }
 }
