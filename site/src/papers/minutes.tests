@@ -45,3 +45,13 @@ test "in the plenary, the absurd clause is amended into a great one" {
   ]
   expect tab.is_visible("Worth +16 of a possible 16")
 }
+
+test "the second day that couldn't be saved says so too" {
+  tab = open_game()
+  tab.set_storage_full(true)
+  play(tab, [6, 21], 29)
+  tab.click("Dismiss")
+  tab.click("On to day 2")
+  play(tab, [4, 20], 39)
+  expect tab.has_text(css("dialog"), "couldn't be saved")
+}
