@@ -55,3 +55,20 @@ test "the second day that couldn't be saved says so too" {
   play(tab, [4, 20], 39)
   expect tab.has_text(css("dialog"), "couldn't be saved")
 }
+
+type Trouble = no_trouble | full_storage | another_tabs_save
+
+test "whatever has gone wrong before, a day is either saved or said not to be" {
+  set_time_limit(120s)
+  tab = open_game()
+  for (number, first, second, length) in [(1, 6, 21, 29), (2, 4, 20, 39)] {
+    trouble = each(Trouble.all)
+    tab.set_storage_full(trouble == :full_storage)
+    if trouble == :another_tabs_save { tab.store(:local, "diary", `{"best_yawns":[[14]]}`) }
+    play(tab, [first, second], length)
+    is_saved = (tab.stored(:local, "diary") else "").contains("[{first},{second}]")
+    expect tab.has_text(css("dialog"), "couldn't be saved") == not is_saved
+    if tab.is_visible("Dismiss") { tab.click("Dismiss") }
+    tab.click("On to day {number + 1}")
+  }
+}
