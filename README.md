@@ -94,6 +94,8 @@ plays when, and nobody has listened to them.
   day, or the later of two equal ones. A reload abandons the sitting that's under way.
 - If the browser loses earlier days while the page is open, the day that's finished is still saved.
   The lost ones count as days without a yawn, and can be played again.
+- If a day can't be saved, its minutes say so. It stays in the treaty until the page is closed, and
+  is saved along with the next day, unless that would erase what another tab has saved meanwhile.
 - A sitting pauses when the window loses the focus, until the player resumes it. A gap between
   frames counts as a quarter of a second at most, so no beat is skipped.
 - Only the beats of the yawns are saved, and the treaty is worked out from those. So a change to a

@@ -3,8 +3,10 @@ import storage
 import ./rules/conference { DayNumber }
 import ./rules/diary { Diary }
 
-live saved = storage.slot("diary", Diary {})
+// The minutes report a save that fails. The slot's own notice wouldn't come back once dismissed.
+live saved = storage.slot("diary", Diary {}, shows_notice: false)
 
+pub live is_unsaved = @saved.has_failed
 pub live next_day = @saved.value.next_day()
 pub live best_sittings = @saved.value.sittings()
 

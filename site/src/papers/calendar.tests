@@ -67,7 +67,8 @@ test "a day that couldn't be saved says so, and is saved along with the next" {
   tab = open_game()
   tab.set_storage_full(true)
   play(tab, [6], 29)
-  expect tab.is_visible("Your changes couldn't be saved on this device.")
+  expect tab.texts(css(".minutes [role=alert]"))
+    == ["This day couldn't be saved on this device. Take the treaty home before you leave."]
   tab.set_storage_full(false)
   tab.click("On to day 2")
   play(tab, [4], 39)
@@ -92,4 +93,17 @@ test "a day goes into the treaty even if the diary was erased while the page was
   expect tab.texts(css(".parchment h4")) == ["Day 3: Is There a Seconder?"]
   tab.reload()
   expect tab.is_visible("Agenda for day 4")
+}
+
+test "unsaved days stay in this tab's treaty, and don't erase another tab's save" {
+  tab = open_game()
+  tab.set_storage_full(true)
+  play(tab, [6, 21], 29)
+  tab.click("On to day 2")
+  tab.set_storage_full(false)
+  tab.store(:local, "diary", `{"best_yawns":[[6]]}`)
+  play(tab, [4, 20], 39)
+  expect tab.stored(:local, "diary") == `{"best_yawns":[[6]]}`
+  tab.click("Read the treaty")
+  expect tab.texts(css(".parchment h4")) == ["Day 1: Opening Remarks", "Day 2: Late Arrivals"]
 }

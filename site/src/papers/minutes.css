@@ -8,4 +8,5 @@ li { display: flex; justify-content: space-between; gap: 1rem; margin: 0; paddin
 li b { color: var(--tone); }
 
 .total { color: var(--faded-ink); }
+.unsaved { color: var(--ridiculous); font-weight: 600; }
 footer { display: flex; flex-wrap: wrap; justify-content: center; gap: 0.5rem; margin-top: 0.6rem; }

@@ -34,6 +34,11 @@ pub view Minutes() {
           "The treaty keeps your better attempt, worth {wording.signed(kept.worth())}."
         </p>
       }
+      if progress.is_unsaved {
+        <p class="unsaved" role="alert">
+          "This day couldn't be saved on this device. Take the treaty home before you leave."
+        </p>
+      }
       <footer>
         <button on.click={papers.open(:treaty)}>"Read the treaty"</button>
         <button

@@ -50,7 +50,6 @@ test "the second day that couldn't be saved says so too" {
   tab = open_game()
   tab.set_storage_full(true)
   play(tab, [6, 21], 29)
-  tab.click("Dismiss")
   tab.click("On to day 2")
   play(tab, [4, 20], 39)
   expect tab.has_text(css("dialog"), "couldn't be saved")
@@ -68,7 +67,6 @@ test "whatever has gone wrong before, a day is either saved or said not to be" {
     play(tab, [first, second], length)
     is_saved = (tab.stored(:local, "diary") else "").contains("[{first},{second}]")
     expect tab.has_text(css("dialog"), "couldn't be saved") == not is_saved
-    if tab.is_visible("Dismiss") { tab.click("Dismiss") }
     tab.click("On to day {number + 1}")
   }
 }
