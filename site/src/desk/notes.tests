@@ -81,3 +81,16 @@ test "the stretches that a yawn would prevent are faded" {
   expect tab.count(css(".expected .ridiculous.passes")) == 3
   expect tab.count(css(".sketched .ridiculous.passes")) == 0
 }
+
+test "the arrow keys sketch a yawn in a later beat" {
+  tab = open_game()
+  for key in ["right", "right", "right", "left"] { tab.press(key) }
+  expect bar(tab, ".own .sketch") == "2 for 1" and tab.is_visible("If you yawn there")
+}
+
+test "a tap on the notes sketches a yawn there, which stays once the finger has gone" {
+  tab = open_game()
+  tab.resize(390, 800)
+  tab.tap(css(".vote.ridiculous"))
+  expect bar(tab, ".own .sketch") == "18 for 1" and tab.is_visible("If you yawn there")
+}
