@@ -1,5 +1,7 @@
 import test_tabs { BrowserTab, css }
 import ../playing { open_game, open_game_after, play, wait_beats }
+import ../rules/conference
+import ../rules/sitting
 
 with test_tabs
 
@@ -93,4 +95,31 @@ test "a tap on the notes sketches a yawn there, which stays once the finger has 
   tab.resize(390, 800)
   tab.tap(css(".vote.ridiculous"))
   expect bar(tab, ".own .sketch") == "18 for 1" and tab.is_visible("If you yawn there")
+}
+
+type Device = mouse | keyboard | finger
+
+test "any device can sketch any beat that's left, and gets the counts that the rules give" {
+  set_time_limit(120s)
+  device = each(Device.all)
+  opening = conference.day(1)
+  tab = open_game()
+  play(tab, [6], 11)
+  tab.press("p")
+  beat_width = tab.bounding_box(css(".chart")).width / F64(opening.length())
+  for beat in 12..opening.length() {
+    x = beat_width * (F64(beat) + 0.5)
+    match device {
+      :mouse => tab.point_at(css(".chart"), x, 50.0)
+      :keyboard => tab.press("right")
+      :finger => {
+        tab.finger_down(css(".chart"), x, 50.0)
+        tab.finger_up()
+      }
+    }
+
+    to_come = sitting.replay(opening, [6, beat]).votes()[1..]
+    expect bar(tab, ".own .sketch") == "{beat} for 1"
+    expect tab.texts(css(".sketched .count")) == to_come.map(it => "{it.arms}/{it.item.needs}")
+  }
 }
