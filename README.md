@@ -15,8 +15,9 @@ It's written in Stet, whose pages are experimental. It has been tried only in Ch
 ## Playing
 
 Press the big button, or Space, to begin the day and to yawn. The notes under the hall show who will
-stretch when, and sketch what one more yawn would do. P pauses, R restarts, H shows a hint and M
-turns the sound off. Outside a dialog, Space is always the big button, so use Enter on the others.
+stretch when, and sketch what one more yawn would do. While the clock is stopped, point at them, tap
+them or use ← and → to sketch a later one. P pauses, R restarts, H shows a hint and M turns the
+sound off. Outside a dialog, Space is always the big button, so use Enter on the others.
 
 The first eight days are written by hand, and bring in two-armed stretchers, seconders, amendments,
 newspapers and a yawn that goes round forever. After those, each day is made up from its number.

@@ -16,7 +16,7 @@ view Page() {
     class="page light"
     on.keydown={
       if @listener.press(event, controls.commands) is some(command) {
-        if not event.repeat { controls.run(command) }
+        if command.repeats() or not event.repeat { controls.run(command) }
       }
     }
   >

@@ -3,22 +3,30 @@ import icons { Icon }
 import widgets/shortcuts
 import ../game { Phase }
 import ../preferences
+import ./notes
 
-pub type Command = press | pause | start_over | hint | mute
+pub type Command = press | pause | start_over | later | earlier | hint | mute
 
 pub const commands: List<shortcuts.Command<Command>> = [
   shortcuts.Command { id: Command.press, label: "Begin, yawn or resume", keys: "space" },
   shortcuts.Command { id: Command.pause, label: "Pause", keys: "p" },
   shortcuts.Command { id: Command.start_over, label: "Restart the day", keys: "r" },
+  shortcuts.Command { id: Command.later, label: "Sketch a later yawn", keys: "right" },
+  shortcuts.Command { id: Command.earlier, label: "Sketch an earlier yawn", keys: "left" },
   shortcuts.Command { id: Command.hint, label: "Show or hide the hint", keys: "h" },
   shortcuts.Command { id: Command.mute, label: "Turn the sound off or on", keys: "m" },
 ]
+
+// Holding an arrow key keeps the sketch moving. Any other key acts once for each press.
+pub fn Command.repeats(self) -> Bool { self is :later | :earlier }
 
 pub fn run(command: Command) {
   match command {
     :press => game.press_the_button()
     :pause => game.toggle_pause()
     :start_over => game.start_over()
+    :later => notes.move_sketch(1)
+    :earlier => notes.move_sketch(-1)
     :hint => game.toggle_hint()
     :mute => preferences.toggle_sound()
   }

@@ -9,6 +9,7 @@
 .tally { position: relative; flex: 0 0 1.4rem; font-weight: 700; }
 .own { font-weight: 700; }
 .sketched { color: var(--pencil); }
+.chart { touch-action: pan-y pinch-zoom; }
 .chart svg { position: absolute; width: 100%; height: 100%; }
 
 .vote { position: absolute; top: 0.7rem; bottom: 2.8rem; background: color-mix(in srgb, var(--tone) 24%, transparent); }

@@ -5,8 +5,16 @@ import ../rules/nations { Delegate, Nation }
 import ../rules/votes { Vote }
 import ../wording
 
-// While the clock is stopped, pointing at a later beat sketches a yawn there.
+// While the clock is stopped, a later beat can be picked by a pointer or the arrow keys, and a yawn
+// is sketched there.
 var pointed: Int? = none
+
+// Keys and fingers leave the sketch where it is, so each recess and each day starts afresh.
+task forget_the_sketch {
+  restart on game.phase, game.number
+
+  @pointed = none
+}
 
 live day = game.today.day
 live now = game.today.room.beat
@@ -17,8 +25,12 @@ live trial = game.today.with_yawn_at(@trial_beat)
 
 fn percent(beats: F64) -> F64 { 100.0 * beats / F64(@day.length()) }
 
+fn sketch_at(beat: Int) { @pointed = min(beat, @day.length() - 1) }
+
+pub fn move_sketch(beats: Int) { sketch_at(@trial_beat + beats) }
+
 fn point_at(event: PointerEvent) {
-  @pointed = (event.x / event.width * F64(@day.length())).floor().to_int()
+  if (event.x / event.width * F64(@day.length())).floor().to_int() is some(beat) { sketch_at(beat) }
 }
 
 pub view Notes() {
@@ -37,7 +49,12 @@ pub view Notes() {
         if @trial_beat == @now { "If you yawn now" } else { "If you yawn there" }
       </div>
     </div>
-    <div class="chart" on.pointermove={point_at(event)} on.pointerleave={@pointed = none}>
+    <div
+      class="chart"
+      on.pointerdown={point_at(event)}
+      on.pointermove={point_at(event)}
+      on.pointerleave={if not event.touch { @pointed = none }}
+    >
       <div class="heading"><VoteColumns/></div>
       <ClerksLane/>
       for delegate in @day.delegates { <Lane delegate={delegate}/> }

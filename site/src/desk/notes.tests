@@ -123,3 +123,46 @@ test "any device can sketch any beat that's left, and gets the counts that the r
     expect tab.texts(css(".sketched .count")) == to_come.map(it => "{it.arms}/{it.item.needs}")
   }
 }
+
+test "a held arrow key moves the sketch as far as the day's last beat, and back to this one" {
+  tab = open_game()
+  play(tab, [], 20)
+  tab.press("p")
+  for (key, reached) in [("right", 28), ("left", 20)] {
+    tab.key_down(key)
+    for _ in 0..12 { tab.key_repeat(key) }
+    tab.key_up(key)
+    expect bar(tab, ".own .sketch") == "{reached} for 1"
+  }
+
+  tab.press("right")
+  expect bar(tab, ".own .sketch") == "21 for 1"
+}
+
+test "a running clock ignores the arrow keys, and a recess or another day starts afresh" {
+  tab = open_game_after("[[]]")
+  for _ in 0..9 { tab.press("right") }
+  tab.click("Days")
+  tab.click("Play day 1, Opening Remarks")
+  expect bar(tab, ".own .sketch") == "0 for 1"
+  for _ in 0..9 { tab.press("right") }
+  play(tab, [], 2)
+  tab.press("right")
+  expect bar(tab, ".own .sketch") == "2 for 1"
+  tab.press("p")
+  expect bar(tab, ".own .sketch") == "2 for 1" and tab.is_visible("If you yawn now")
+}
+
+test "a finger drags the sketch along, and a mouse takes it away when it leaves" {
+  tab = open_game()
+  width = tab.bounding_box(css(".chart")).width
+
+  // This is clear of the nations' names, to which the browser would snap a touch.
+  tab.finger_down(css(".chart"), 50.0, 50.0)
+  tab.finger_move(css(".chart"), width + 10.0, 50.0)
+  tab.finger_up()
+  expect bar(tab, ".own .sketch") == "28 for 1"
+  tab.point_at(css(".vote.ridiculous"), 5.0, 5.0)
+  tab.hover("Hint")
+  expect bar(tab, ".own .sketch") == "0 for 1"
+}

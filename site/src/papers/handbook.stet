@@ -30,8 +30,8 @@ pub view Handbook() {
     <p>
       "Your notes show the whole day, with a column for each vote. The purple sketch is what would "
       "happen if you yawned now. A count lights up if its motion would pass: you want the green "
-      "ones lit, and the red ones dark. While the clock is stopped, point at the notes to try a "
-      "later beat."
+      "ones lit, and the red ones dark. While the clock is stopped, point at the notes or use the "
+      "arrow keys to try a later beat."
     </p>
     <p>
       "A treaty is worth what its final words are. An amendment that says “instead” replaces its "
