@@ -1,5 +1,8 @@
 // The conference has no last day. After the scripted ones, each is made up from its number. The
 // yawns are chosen first and the agenda is fitted to them, so that every day can be won.
+//
+// Saved treaties are worked out from these days. So draw only with `below`, `float` and `sample`,
+// which Stet promises to keep the same from one release to the next.
 import random { Rng }
 import ./nations { Delegate, Nation, Person, Span }
 import ./room { Room }
@@ -104,7 +107,7 @@ fn fit_agenda(edit rng: Rng, rehearsal: Room) -> List<Item> {
   var drafter = Drafter { fresh: rng.sample(topics.all, slots) }, agenda = List<Item>()
   for slot, peak in peaks {
     if peak.arms() > 0 and liveliest[..useful_slots].has(peak) {
-      seconders = if rng.chance(0.35) { rng.sample(peak.raised, 1) } else { [] }
+      seconders = if rng.float() < 0.35 { rng.sample(peak.raised, 1) } else { [] }
       needs = max(1, peak.arms() - rng.below(2))
       agenda.push(Item { beat: peak.beat, motion: drafter.useful(edit rng), needs, seconders })
     } else {
@@ -123,7 +126,7 @@ data Drafter { fresh: List<Topic>, amendable: List<Topic> = [] }
 fn Drafter.next_topic(edit self) -> Topic { @fresh.pop() else panic("each slot has a topic") }
 
 fn Drafter.useful(edit self, edit rng: Rng) -> Motion {
-  if rng.chance(0.4) and @amendable.pop() is some(earlier) {
+  if rng.float() < 0.4 and @amendable.pop() is some(earlier) {
     return useful_clause(earlier).rider(earlier.good_rider, 2)
   }
 
@@ -133,8 +136,8 @@ fn Drafter.useful(edit self, edit rng: Rng) -> Motion {
 }
 
 fn Drafter.ridiculous(edit self, edit rng: Rng) -> Motion {
-  if rng.chance(0.6) and @amendable.pop() is some(earlier) {
-    if rng.chance(0.5) { return useful_clause(earlier).rider(earlier.bad_rider, -2) }
+  if rng.float() < 0.6 and @amendable.pop() is some(earlier) {
+    if rng.float() < 0.5 { return useful_clause(earlier).rider(earlier.bad_rider, -2) }
     return useful_clause(earlier).rewording(earlier.ridiculous, -2)
   }
 
