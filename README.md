@@ -12,6 +12,32 @@ the treaty home.
 
 It's written in Stet, whose pages are experimental. It has been tried only in Chromium.
 
+## Open questions for the owner
+
+The first three are about the brief's rule that the treaty contains every passed clause, with later
+amendments applied.
+
+1. **Should an amendment reach a clause from an earlier day?** It reaches only its own day's, though
+   the generated days reuse 24 subjects. Win day 9, which agrees "Glaciers shall be preserved", and
+   then yawn on day 11 only in beat 21. "Glaciers shall be preserved, at shared expense" passes, but
+   "had nothing to amend". The treaty can also repeat or contradict itself. Amending across days, or
+   giving each day new subjects, would change the treaties that people have saved.
+2. **Should an unfinished day be kept?** A reload, R or choosing a day drops the sitting without
+   asking, even after its last vote, and with it any clauses that the chair has declared passed. The
+   page could ask first, or save the sitting and resume it.
+3. **Which attempt at a day belongs in the treaty?** It has the best one, or the later of two equal
+   ones, so the other's clauses are left out, and on a tie the player isn't told. It could keep the
+   latest, or let the player choose.
+4. **Does the diary need more protection?** A browser that's killed can lose the last minute's
+   saves, which is a day or two. Stet's `:unsent` storage outlasts that, but the saves would have to
+   move there. And a diary that can't be read starts the conference afresh without a word. Its text
+   is kept under "diary.unread", which the page never offers back.
+5. **How long is the clerk's yawn catching?** It's catching for one beat, but drawn for two. On day
+   5, yawn in beat 11: Dozania lowers his newspaper in beat 12, sees the clerk yawning and is spared.
+   A longer yawn would change saved treaties, and a shorter picture could be gone in a blink.
+6. **Should a double click on Begin or Resume spend a yawn?** It does, which is also the way to yawn
+   in the very beat of a recess. The button could ignore the second click.
+
 ## Playing
 
 Press the big button, or Space, to begin the day and to yawn. The notes under the hall show who will
@@ -25,7 +51,8 @@ newspapers and a yawn that goes round forever. After those, each day is made up 
 ## The rules
 
 The brief's three rules are kept in site/src/rules, which has no vars or views. They're proved for
-any delegates, agenda and yawns.
+any delegates, agenda and yawns. The third is proved within each day, and for the attempts that the
+diary keeps.
 
 1. **A delegate catches a yawn only from someone in view, and only when no longer immune.** Each
    yawn was caught from someone who was being watched and was yawning just then, with no newspaper
@@ -78,7 +105,9 @@ These are only tested:
   compared with the rules in every beat.
 - The clock: each pace, the pause when the window loses the focus, and a long gap between frames.
   The three `tested claim`s in game.stet are checked after each event of a page test.
-- The controls, saving, storage that's full, two tabs at once, and the fit on a phone.
+- The controls, sketching by mouse, keys or finger, and the fit on a phone that's held upright.
+- Saving: storage that's full or erased, two tabs at once, the warning for a day that isn't saved,
+  and that a day without a yawn adds nothing to the treaty.
 
 No rule rests on a check at run time. The sounds are run in a test, but nothing checks which of them
 plays when, and nobody has listened to them.

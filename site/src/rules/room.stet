@@ -153,7 +153,7 @@ fn catch_yawn(nation: Nation, source: Person, caught: Int) -> Bout {
 pub type Mood = alert | drowsy | stretching | immune
 
 pub fn Room.mood(self, nation: Nation) -> Mood {
-  // The arms that are drawn are the arms that are counted.
+  // A delegate looks to be stretching just when the chair would count them.
   claim (result == :stretching) == @is_stretching(nation, @beat)
 
   // A delegate looks alert just when they can catch a yawn, and drowsy just when one is on its way.
