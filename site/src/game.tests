@@ -1,5 +1,5 @@
 import test_tabs { css, wait }
-import ./playing { begin, open_game, play, wait_beats }
+import ./playing { begin, open_game, play, read_treaty, wait_beats }
 
 with test_tabs
 
@@ -69,13 +69,29 @@ test "P pauses and resumes a sitting, but doesn't begin one" {
   expect tab.is_visible("Yawn") and tab.count(css(".outcome")) == 1
 }
 
-test "a day that's abandoned isn't saved, even after its last vote" {
+test "a day that's left before its last vote is dropped" {
   tab = open_game()
-  play(tab, [6, 21], 28)
-  expect tab.texts(css(".agenda .score")) == ["+5 of 5"]
+  play(tab, [6, 21], 25)
   if each(true, false) { tab.press("r") } else { tab.reload() }
   wait_beats(2)
   expect tab.is_visible("Opening Remarks") and tab.stored(:local, "diary") is none
+  expect read_treaty(tab).is_empty()
   play(tab, [5, 22], 29)
   expect tab.stored(:local, "diary") == `{"best_yawns":[[5,22]]}`
+}
+
+test "a reload just after the last vote keeps the day, and opens the next" {
+  tab = open_game()
+  play(tab, [6, 21], 26)
+  tab.reload()
+  expect tab.is_visible("Agenda for day 2")
+  expect read_treaty(tab) == ["The war shall be called off.", "All prisoners shall be sent home."]
+}
+
+test "a restart after the last vote keeps the day, and goes back to its briefing" {
+  tab = open_game()
+  play(tab, [6, 21], 27)
+  tab.press("r")
+  expect tab.is_visible("Agenda for day 1") and tab.is_visible("Begin the sitting")
+  expect read_treaty(tab) == ["The war shall be called off.", "All prisoners shall be sent home."]
 }

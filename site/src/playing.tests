@@ -1,5 +1,5 @@
 // Steps that the page tests share.
-import test_tabs { BrowserTab, open_tab, wait }
+import test_tabs { BrowserTab, css, open_tab, wait }
 
 // The sound is off, which lets a test stay in the simulated browser.
 pub fn open_game() -> BrowserTab {
@@ -32,4 +32,12 @@ pub fn play(tab: BrowserTab, yawns: [Int], until: Int) {
     if yawns.has(beat) { tab.click("Yawn") }
     wait_beats(1)
   }
+}
+
+// The treaty's articles. Reading them pauses a sitting.
+pub fn read_treaty(tab: BrowserTab) -> List<Text> {
+  tab.click("Treaty")
+  articles = tab.texts(css(".parchment ol li"))
+  tab.click("Close")
+  articles
 }
