@@ -1,5 +1,5 @@
 import test_tabs { css, wait }
-import ./playing { begin, open_game, play, read_treaty, wait_beats }
+import ./playing { begin, open_game, open_game_after, play, read_treaty, wait_beats }
 
 with test_tabs
 
@@ -94,4 +94,37 @@ test "a restart after the last vote keeps the day, and goes back to its briefing
   tab.press("r")
   expect tab.is_visible("Agenda for day 1") and tab.is_visible("Begin the sitting")
   expect read_treaty(tab) == ["The war shall be called off.", "All prisoners shall be sent home."]
+}
+
+type Exit = restart | reload | another_day
+
+test "however a day is left after its last vote, it's in the treaty, and saved or said not to be" {
+  set_time_limit(120s)
+
+  // The second day's last vote is in beat 36, and it adjourns in beat 39.
+  (exit, beat, is_full) = (each(Exit.all), each(36, 38), each(false, true))
+  won: List<Text> = ["Grain shall be shared in a famine.", "Lighthouses shall be kept lit."]
+  tab = open_game_after("[[]]")
+  tab.set_storage_full(is_full)
+  play(tab, [4], beat)
+  expect tab.screen().contains("couldn't be saved") == is_full
+  match exit {
+    :restart => tab.press("r")
+    :reload => tab.reload()
+    :another_day => {
+      tab.click("Days")
+      tab.click("Play day 1, Opening Remarks")
+    }
+  }
+
+  wait(1m)
+  expect tab.stored(:local, "diary")
+    == if is_full { `{"best_yawns":[[]]}` } else { `{"best_yawns":[[],[4]]}` }
+
+  // Only a reload loses an unsaved day, and the player has been warned of that.
+  if is_full and exit == :reload { return }
+  expect tab.screen().contains("couldn't be saved") == is_full
+  expect read_treaty(tab) == won
+  tab.click("Days")
+  expect tab.texts(css("td:nth-child(3)")) == ["0 of 5", "+5 of 7", "Not yet sat"]
 }
