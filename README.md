@@ -22,9 +22,6 @@ amendments applied.
    then yawn on day 11 only in beat 21. "Glaciers shall be preserved, at shared expense" passes, but
    "had nothing to amend". The treaty can also repeat or contradict itself. Amending across days, or
    giving each day new subjects, would change the treaties that people have saved.
-2. **Should an unfinished day be kept?** A reload, R or choosing a day drops the sitting without
-   asking, even after its last vote, and with it any clauses that the chair has declared passed. The
-   page could ask first, or save the sitting and resume it.
 3. **Which attempt at a day belongs in the treaty?** It has the best one, or the later of two equal
    ones, so the other's clauses are left out, and on a tie the player isn't told. It could keep the
    latest, or let the player choose.
@@ -77,8 +74,8 @@ These are proved too:
   adjournment, and no nation has two seats (conference.stet).
 - The clerk can yawn just when the day isn't over, there's a yawn left, and there was none in this
   beat or the one before. A sitting moves on a beat at a time until it's over (sitting.stet).
-- Replaying a finished day's yawns on the same day gives the same articles (sitting.stet), and the
-  diary replays each saved day with its own yawns (diary.stet).
+- From a day's last vote on, replaying its yawns gives the articles that the clerk saw passed
+  (sitting.stet), and the diary replays each saved day with its own yawns (diary.stet).
 - Whatever the diary held, it keeps a finished day's attempt or a better one, and the later of two
   equal ones. Playing a day again never lowers what it's worth, or changes another day. Finishing a
   day opens the next, and none beyond it (diary.stet).
@@ -106,8 +103,8 @@ These are only tested:
 - The clock: each pace, the pause when the window loses the focus, and a long gap between frames.
   The three `tested claim`s in game.stet are checked after each event of a page test.
 - The controls, sketching by mouse, keys or finger, and the fit on a phone that's held upright.
-- Saving: storage that's full or erased, two tabs at once, the warning for a day that isn't saved,
-  and that a day without a yawn adds nothing to the treaty.
+- Saving: that it happens at the last vote, storage that's full or erased, two tabs at once, the
+  warning for a day that isn't saved, and that a day without a yawn adds nothing to the treaty.
 
 No rule rests on a check at run time. The sounds are run in a test, but nothing checks which of them
 plays when, and nobody has listened to them.
@@ -120,12 +117,15 @@ plays when, and nobody has listened to them.
 - Each motion says how many arms it needs. Some also need a particular nation's arm.
 - An amendment either rewords its clause, which drops any earlier riders, or adds a rider. If its
   clause failed, it has no effect.
-- Finishing a day opens the next, however badly it went. The treaty keeps the best attempt at each
-  day, or the later of two equal ones. A reload abandons the sitting that's under way.
+- A day is finished once its last vote is called. From then on the attempt is saved, the treaty
+  shows it and the next day is open, however badly it went. Before that, a reload, R or choosing a
+  day drops the sitting without asking.
+- The treaty keeps the best attempt at each day, or the later of two equal ones.
 - If the browser loses earlier days while the page is open, the day that's finished is still saved.
   The lost ones count as days without a yawn, and can be played again.
-- If a day can't be saved, its minutes say so. It stays in the treaty until the page is closed, and
-  is saved along with the next day, unless that would erase what another tab has saved meanwhile.
+- If a day can't be saved, a notice says so from its last vote, until it's dismissed, a save works
+  or the minutes say it instead. The day stays in the treaty until the page is closed, and is saved
+  along with the next, unless that would erase what another tab has saved meanwhile.
 - A sitting pauses when the window loses the focus, until the player resumes it. A gap between
   frames counts as a quarter of a second at most, so no beat is skipped.
 - Only the beats of the yawns are saved, and the treaty is worked out from those. So a change to a
@@ -136,6 +136,6 @@ plays when, and nobody has listened to them.
 In site/src, game.stet has the state and the clock. hall/ is the picture, desk/ has the agenda, the
 notes and the controls, and papers/ has the dialogs.
 
-The page uses Stet's look, icons, dialog, tabs, tooltips, shortcuts, data_table and diff_view. It
-leaves toasts out, since the chair announces each result himself. The notes aren't a data_table,
-since they're a chart on a time axis, with nothing to sort.
+The page uses Stet's look, icons, dialog, tabs, toasts, tooltips, shortcuts, data_table and
+diff_view. The notes aren't a data_table, since they're a chart on a time axis, with nothing to
+sort.

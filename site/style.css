@@ -58,6 +58,10 @@ h2, h3 { font-family: var(--font-heading); }
 .item-number { display: grid; place-items: center; width: 1.35rem; height: 1.35rem; border-radius: 50%; background: var(--tone); color: #fff; font-size: 0.78rem; font-weight: 700; }
 .ridiculous .item-number { border-radius: 3px; }
 
+/* Notices stay until they're dismissed, so they lie over the title and cover no button. */
+.toasts { --toasts-inset: 0 auto auto 0.5rem; width: min(46rem, 100vw - 20rem); }
+.toast { width: auto; padding-block: 0.4rem; color: var(--ink); }
+
 .flag { flex: none; width: 1.15rem; }
 
 @media (max-width: 56rem) {
@@ -65,6 +69,10 @@ h2, h3 { font-family: var(--font-heading); }
   .masthead h1 { font-size: 1.1rem; }
   .masthead .ghost:not(.icon) { gap: 0.25rem; padding-inline: 0.35rem; }
   .conference { grid-template: "hall" "notes" "controls" "agenda" / minmax(0, 1fr); gap: 0.5rem; min-height: 0; }
+}
+
+@media (max-width: 40rem) {
+  .toasts { --toasts-inset: 2.8rem auto auto 0.5rem; width: calc(100vw - 1rem); }
 }
 
 @media (prefers-reduced-motion: reduce) {

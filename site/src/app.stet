@@ -1,5 +1,6 @@
 // The Yawns Have It: a one-button game about a junior clerk and a nearsighted chair.
 import widgets/shortcuts
+import widgets/toasts
 import widgets/tooltips
 import ./desk/agenda { Agenda }
 import ./desk/controls { Controls, MuteButton }
@@ -32,6 +33,7 @@ view Page() {
     </main>
     if game.phase == :adjourned { <Minutes/> }
     <OpenPaper/>
+    <toasts.ToastList/>
     <tooltips.Tooltips/>
   </div>
 }

@@ -1,4 +1,5 @@
 // The state of the day that's being played, and the clock that moves it on.
+import ./notices
 import ./preferences
 import ./progress
 import ./rules/conference { DayNumber }
@@ -76,10 +77,18 @@ task keep_time {
 
 fn end_beat() {
   @fraction -= 1.0
+  was_decided = @today.is_decided()
   @today.advance()
+  if @today.is_decided() and not was_decided {
+    progress.record(@number, @today.room.yawns)
+    notices.warn_if_unsaved(@number)
+  }
+
   make_noises()
   if @today.is_over() {
+    // Storage may have changed since the last vote, and the minutes say how it stands now.
     progress.record(@number, @today.room.yawns)
+    notices.warn_if_unsaved.stop()
     @phase = :adjourned
     @fraction = 0.0
   }

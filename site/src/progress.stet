@@ -3,7 +3,7 @@ import storage
 import ./rules/conference { DayNumber }
 import ./rules/diary { Diary }
 
-// The minutes report a save that fails. The slot's own notice wouldn't come back once dismissed.
+// The page reports each save that fails. The slot's own notice wouldn't come back once dismissed.
 live saved = storage.slot("diary", Diary {}, shows_notice: false)
 
 pub live is_unsaved = @saved.has_failed

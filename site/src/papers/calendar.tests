@@ -57,7 +57,7 @@ test "an equal attempt takes the earlier one's place in the treaty" {
 
 test "a day's save keeps what another tab has just saved, even before that's been heard of" {
   tab = open_game()
-  play(tab, [6], 28)
+  play(tab, [6], each(25, 28))
   tab.store(:local, "diary", `{"best_yawns":[[14],[4,20]]}`, is_heard: false)
   wait_beats(1)
   expect tab.stored(:local, "diary") == `{"best_yawns":[[6],[4,20]]}`

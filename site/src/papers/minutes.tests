@@ -1,5 +1,5 @@
 import test_tabs { css }
-import ../playing { open_game, open_game_after, play }
+import ../playing { open_game, open_game_after, play, wait_beats }
 
 with test_tabs
 
@@ -69,4 +69,45 @@ test "whatever has gone wrong before, a day is either saved or said not to be" {
     expect tab.has_text(css("dialog"), "couldn't be saved") == not is_saved
     tab.click("On to day {number + 1}")
   }
+}
+
+test "a warning comes with each unsaved last vote, until it's dismissed or the minutes give it" {
+  tab = open_game()
+  tab.set_storage_full(true)
+  play(tab, [6, 21], 26)
+  tab.click("Dismiss")
+  tab.press("r")
+  expect tab.count(css(".toast")) == 0
+  play(tab, [6, 21], 26)
+  expect tab.has_text(css(".toast"), "Day 1 couldn't be saved on this device.")
+  wait_beats(3)
+  expect tab.count(css(".toast")) == 0 and tab.has_text(css(".minutes"), "couldn't be saved")
+}
+
+test "the warning leads to the treaty, and goes once a later save has worked" {
+  tab = open_game()
+  tab.set_storage_full(true)
+  play(tab, [6], 26)
+  tab.click("Open the treaty")
+  expect tab.texts(css(".parchment ol li")) == ["The war shall be called off."]
+  tab.click("Close")
+  for is_full in [true, false] {
+    tab.press("r")
+    tab.set_storage_full(is_full)
+    play(tab, [], 26)
+    expect tab.is_visible("Open the treaty") == is_full
+  }
+
+  expect tab.stored(:local, "diary") == `{"best_yawns":[[6]]}`
+}
+
+test "the minutes say whether the day is saved, if storage fills or clears after the last vote" {
+  (was_full, is_full) = each((true, false), (false, true))
+  tab = open_game()
+  tab.set_storage_full(was_full)
+  play(tab, [6], 27)
+  tab.set_storage_full(is_full)
+  wait_beats(2)
+  expect tab.stored(:local, "diary") == `{"best_yawns":[[6]]}`
+  expect tab.is_visible("Day 1 is adjourned") and not tab.screen().contains("couldn't be saved")
 }

@@ -26,7 +26,7 @@ pub view Treaty() {
   var edition = Edition.fair_copy
 
   if @articles.is_empty() {
-    <p class="blank">"The parchment is still blank. Clauses are added when their day adjourns."</p>
+    <p class="blank">"The parchment is still blank. Clauses are added at their day's last vote."</p>
     return
   }
   <div class="toolbar">

@@ -167,10 +167,12 @@ pub fn Room.mood(self, nation: Nation) -> Mood {
 
 // Who stretches when depends on nothing but the delegates and the clerk's yawns.
 pub proof fn same_yawns_raise_same_arms(one: Room, other: Room) {
-  require one.delegates == other.delegates and one.yawns == other.yawns and one.beat == other.beat
+  require one.delegates == other.delegates and one.yawns == other.yawns and one.beat <= other.beat
   claim every nation: Nation {
     every beat: Int {
-      has_arms_up(one.bouts, nation, beat) == has_arms_up(other.bouts, nation, beat)
+      if beat <= one.beat or one.beat == other.beat {
+        has_arms_up(one.bouts, nation, beat) == has_arms_up(other.bouts, nation, beat)
+      }
     }
   }
 
@@ -186,7 +188,7 @@ spec fn has_catches_of(one: Room, other: Room, until: Int) -> Bool {
 
 // By induction on the beats, since who catches a yawn in one depends only on those before it.
 proof fn same_catches_before(one: Room, other: Room, until: Int) {
-  require one.delegates == other.delegates and one.yawns == other.yawns and one.beat == other.beat
+  require one.delegates == other.delegates and one.yawns == other.yawns and one.beat <= other.beat
   require 0 <= until <= one.beat
   claim has_catches_of(one, other, until) and has_catches_of(other, one, until)
 

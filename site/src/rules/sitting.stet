@@ -78,6 +78,13 @@ pub fn Sitting.new(day: Day) -> Sitting {
 
 pub fn Sitting.is_over(self) -> Bool { @room.beat >= @day.length() }
 
+// Every vote has been called, so no yawn can change the day's articles.
+pub fn Sitting.is_decided(self) -> Bool {
+  claim result == (@votes().size == @day.agenda.size)
+
+  @day.agenda.all(item => item.beat <= @room.beat)
+}
+
 pub fn Sitting.yawns_left(self) -> Int { @day.allowance() - @room.yawns.size }
 
 pub fn Sitting.is_out_of_breath(self) -> Bool {
@@ -239,9 +246,10 @@ pub fn replay(day: Day, yawns: [Int]) -> Sitting {
   Sitting(day).played_out(yawns)
 }
 
-// A save holds only the yawns. Playing them again gives the treaty that the clerk saw being made.
+// A save holds only the yawns, and is made as early as the last vote. Playing them again gives the
+// treaty that the clerk saw being made.
 pub proof fn a_save_gives_its_treaty(played: Sitting) {
-  require played.is_over()
+  require played.is_over() or played.is_decided()
   claim replay(played.day, played.room.yawns).articles() == played.articles()
 
   again = replay(played.day, played.room.yawns)
