@@ -1,5 +1,5 @@
-import test_tabs { css }
-import ../playing { open_game, open_game_after, play, wait_beats }
+import test_tabs { BrowserTab, css }
+import ../playing { open_game, open_game_after, play, read_treaty, wait_beats }
 
 with test_tabs
 
@@ -43,16 +43,52 @@ test "a diary that can't be read starts the conference afresh" {
   expect open_game_after("oops").is_visible("Opening Remarks")
 }
 
-test "an equal attempt takes the earlier one's place in the treaty" {
+fn replay_second_day(tab: BrowserTab, yawns: [Int]) {
+  tab.reload()
+  tab.click("Days")
+  tab.click("Play day 2, Late Arrivals")
+  play(tab, yawns, 39)
+}
+
+test "an equal attempt leaves the treaty as it was, and the minutes say so if it differs" {
+  set_time_limit(120s)
+  first: List<Text> = ["Grain shall be shared in a famine.", "Lighthouses shall be kept lit."]
+  tab = open_game_after("[[]]")
+  play(tab, [4], 39)
+  expect tab.texts(css(".minutes .total")) == ["Worth +5 of a possible 7"]
+
+  replay_second_day(tab, [4, 26])
+  expect tab.count(css(".minutes li")) == 4
+  expect tab.texts(css(".minutes .total"))
+    == ["Worth +5 of a possible 7", "The treaty keeps your earlier attempt, also worth +5."]
+  tab.press("escape")
+  expect read_treaty(tab) == first
+  tab.reload()
+  expect read_treaty(tab) == first
+
+  // A yawn after the last vote changes the attempt, but not its articles.
+  same_articles: List<List<Int>> = [[4], [4, 37]]
+  for yawns in same_articles {
+    replay_second_day(tab, yawns)
+    expect tab.texts(css(".minutes .total")) == ["Worth +5 of a possible 7"]
+  }
+
+  replay_second_day(tab, [4, 20])
+  expect tab.texts(css(".minutes .total")) == ["Worth +7 of a possible 7"]
+  tab.press("escape")
+  expect read_treaty(tab) == first + ["Letters shall be delivered unopened."]
+}
+
+test "a tie at nothing is kept out of the treaty too" {
   // Passing both the war's clause and the geese's is worth as much as passing nothing.
   tab = open_game_after("[[]]")
   tab.click("Days")
   tab.click("Play day 1, Opening Remarks")
   play(tab, [4, 16], 29)
-  expect tab.texts(css(".minutes .total")) == ["Worth 0 of a possible 5"]
+  expect tab.texts(css(".minutes .total"))
+    == ["Worth 0 of a possible 5", "The treaty keeps your earlier attempt, also worth 0."]
   tab.click("Read the treaty")
-  expect tab.texts(css(".parchment ol li"))
-    == ["The war shall be called off.", "All geese shall be made admirals."]
+  expect tab.has_text(css(".blank"), "still blank")
 }
 
 test "a day's save keeps what another tab has just saved, even before that's been heard of" {

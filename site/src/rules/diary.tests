@@ -14,13 +14,12 @@ test "a diary that was edited by hand still plays by the rules" (diary: Diary) {
 
 expect [-3, 0, 1, 4, 5, 9, 10].map(worth => stars(worth, 10)) == [0, 0, 1, 1, 2, 2, 3]
 
-test "of two attempts that are worth the same, the treaty has the later one's words" {
-  var diary = Diary {}
-  diary.record(1, [4, 16])
-  diary.record(1, [])
-  expect diary.sittings()[0].articles().is_empty()
-  diary.record(1, [4, 16])
-  expect diary.sittings()[0].articles().map(it => it.text())
+test "of two attempts that are worth the same, the treaty has the earlier one's words" {
+  var quiet = Diary { best_yawns: [[]] }, noisy = Diary { best_yawns: [[4, 16]] }
+  quiet.record(1, [4, 16])
+  noisy.record(1, [])
+  expect quiet.sittings()[0].articles().is_empty()
+  expect noisy.sittings()[0].articles().map(it => it.text())
     == ["The war shall be called off.", "All geese shall be made admirals."]
 }
 
