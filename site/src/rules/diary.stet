@@ -41,11 +41,17 @@ pub fn Diary.record(edit self, number: DayNumber, yawns: List<Int>) {
   claim @best_yawns.get(number - 1) is some(kept)
     and worth_of(number, kept) >= worth_of(number, yawns)
 
-  // The latest attempt is kept unless an earlier one was worth more, and no other day changes.
+  // Only a better attempt changes a day's part of the treaty.
+  claim every at in 0..old @best_yawns.size {
+    @best_yawns[at] == (old @best_yawns)[at]
+      or worth_of(at + 1, @best_yawns[at]) > worth_of(at + 1, (old @best_yawns)[at])
+  }
+
+  // The earlier attempt is kept unless this one is worth more, and no other day changes.
   claim if number <= old @best_yawns.size {
     earlier = (old @best_yawns)[number - 1]
     @best_yawns[number - 1]
-      == if worth_of(number, earlier) > worth_of(number, yawns) { earlier } else { yawns }
+      == if worth_of(number, yawns) > worth_of(number, earlier) { yawns } else { earlier }
   }
 
   claim every at in 0..old @best_yawns.size {
