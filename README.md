@@ -22,9 +22,6 @@ amendments applied.
    then yawn on day 11 only in beat 21. "Glaciers shall be preserved, at shared expense" passes, but
    "had nothing to amend". The treaty can also repeat or contradict itself. Amending across days, or
    giving each day new subjects, would change the treaties that people have saved.
-3. **Which attempt at a day belongs in the treaty?** It has the best one, or the later of two equal
-   ones, so the other's clauses are left out, and on a tie the player isn't told. It could keep the
-   latest, or let the player choose.
 4. **Does the diary need more protection?** A browser that's killed can lose the last minute's
    saves, which is a day or two. Stet's `:unsent` storage outlasts that, but the saves would have to
    move there. And a diary that can't be read starts the conference afresh without a word. Its text
@@ -76,9 +73,9 @@ These are proved too:
   beat or the one before. A sitting moves on a beat at a time until it's over (sitting.stet).
 - From a day's last vote on, replaying its yawns gives the articles that the clerk saw passed
   (sitting.stet), and the diary replays each saved day with its own yawns (diary.stet).
-- Whatever the diary held, it keeps a finished day's attempt or a better one, and the later of two
-  equal ones. Playing a day again never lowers what it's worth, or changes another day. Finishing a
-  day opens the next, and none beyond it (diary.stet).
+- Whatever the diary held, it keeps a finished day's attempt or one that's at least as good. Only
+  an attempt that's worth more replaces an earlier one, and no other day changes. Finishing a day
+  opens the next, and none beyond it (diary.stet).
 
 ### Where the proofs stop
 
@@ -120,7 +117,8 @@ plays when, and nobody has listened to them.
 - A day is finished once its last vote is called. From then on the attempt is saved, the treaty
   shows it and the next day is open, however badly it went. Before that, a reload, R or choosing a
   day drops the sitting without asking.
-- The treaty keeps the best attempt at each day, or the later of two equal ones.
+- The treaty keeps the earlier attempt at a day unless a later one is worth more. The minutes say
+  so after a worse attempt, and after an equal one that had different articles.
 - If the browser loses earlier days while the page is open, the day that's finished is still saved.
   The lost ones count as days without a yawn, and can be played again.
 - If a day can't be saved, a notice says so from its last vote, until it's dismissed, a save works

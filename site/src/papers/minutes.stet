@@ -28,12 +28,7 @@ pub view Minutes() {
       <p class="rating"><Stars count={@earned}/></p>
       <Articles/>
       <p class="total">"Worth {wording.signed(game.today.worth())} of a possible {@best}"</p>
-      if progress.best_sittings.get(game.number - 1) is some(kept)
-          and kept.worth() > game.today.worth() {
-        <p class="total">
-          "The treaty keeps your better attempt, worth {wording.signed(kept.worth())}."
-        </p>
-      }
+      <KeptAttempt/>
       if progress.is_unsaved {
         <p class="unsaved" role="alert">
           "This day couldn't be saved on this device. Take the treaty home before you leave."
@@ -58,6 +53,18 @@ pub view Minutes() {
       </footer>
     </div>
   </dialog.Dialog>
+}
+
+// Says so if the treaty has another attempt's articles in place of these.
+view KeptAttempt() {
+  kept = progress.best_sittings.get(game.number - 1) else return
+  worth = wording.signed(kept.worth())
+
+  if kept.worth() > game.today.worth() {
+    <p class="total">"The treaty keeps your better attempt, worth {worth}."</p>
+  } else if kept.worth() == game.today.worth() and kept.articles() != game.today.articles() {
+    <p class="total">"The treaty keeps your earlier attempt, also worth {worth}."</p>
+  }
 }
 
 view Articles() {

@@ -29,7 +29,7 @@ fn worth_of(number: DayNumber, yawns: [Int]) -> Int {
   sitting.replay(conference.day(number), yawns).worth()
 }
 
-// Of two attempts that are worth the same, the later one is kept.
+// Of two attempts that are worth the same, the earlier one is kept.
 pub fn Diary.record(edit self, number: DayNumber, yawns: List<Int>) {
   // Playing a day again can't lose a day, or make its part of the treaty worth less.
   claim @best_yawns.size >= old @best_yawns.size
@@ -69,7 +69,7 @@ pub fn Diary.record(edit self, number: DayNumber, yawns: List<Int>) {
     // The browser may have lost the days before this one. They count as days without a yawn.
     @best_yawns.grow_by(number - @next_day(), [])
     @best_yawns.push(yawns)
-  } else if worth_of(number, yawns) >= worth_of(number, @best_yawns[number - 1]) {
+  } else if worth_of(number, yawns) > worth_of(number, @best_yawns[number - 1]) {
     @best_yawns[number - 1] = yawns
   }
 }
