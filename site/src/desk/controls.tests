@@ -1,5 +1,5 @@
-import test_tabs { css, open_tab, role, wait }
-import ../playing { open_game, play }
+import test_tabs { BrowserTab, becomes_true, css, open_tab, role, wait }
+import ../playing { open_game, play, wait_beats }
 
 with test_tabs
 
@@ -78,4 +78,45 @@ test "a day can be played with the sound on" {
   tab.click("Turn the sound on")
   play(tab, [4, 16], 29)
   expect tab.texts(css(".minutes li b")) == ["+3", "−3"]
+}
+
+test "a double click on Begin doesn't spend a yawn" {
+  tab = open_game()
+  tab.double_click("Begin the sitting")
+  expect tab.is_visible("Yawn") and tab.is_visible("2 yawns left")
+}
+
+fn pause_late_in_beat_six(tab: BrowserTab) {
+  play(tab, [], 6)
+  wait(250ms)
+  tab.click("Pause")
+  expect tab.attribute(css(".own .sketch"), "x") == "6"
+}
+
+test "after a recess late in a beat, a click or Space can still yawn in it, at any pace" {
+  tab = open_game()
+  pause_late_in_beat_six(tab)
+  for _ in 0..each(0..3) { tab.click(css("[aria-label^=Pace]")) }
+  if each(true, false) {
+    tab.click("Resume")
+    wait(500ms)
+    tab.click("Yawn")
+  } else {
+    tab.press("space")
+    tab.press("space")
+  }
+
+  expect tab.attribute(css(".own .yawn"), "x") == "6"
+  expect becomes_true(10s, () => tab.count(css(".outcome")) == 1)
+  expect tab.texts(css(".outcome")) == ["Passed with 3 arms"]
+}
+
+test "Space held through the adjournment leaves the minutes open" {
+  tab = open_game()
+  play(tab, [6, 21], 28)
+  tab.key_down("space")
+  wait_beats(1)
+  tab.key_repeat("space")
+  tab.key_up("space")
+  expect tab.is_visible("Day 1 is adjourned")
 }
