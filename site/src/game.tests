@@ -57,6 +57,44 @@ test "each pace has its own length of beat, however fast the frames come" {
   expect tab.count(css(".outcome")) == 1
 }
 
+type Start = begin | resume | resume_by_space | resume_by_p | resume_in_the_hush
+
+test "however the clock starts, clicks wait out a hush, and then the beat runs its full length" {
+  set_time_limit(120s)
+  start = each(Start.all)
+  (presses, beat) = each((0, 750ms), (1, 350ms), (2, 1300ms))
+  tab = open_game()
+  tab.set_frame_rate(50)
+  for _ in 0..presses { tab.click(css("[aria-label^=Pace]")) }
+  tab.click("Begin the sitting")
+  if start != :begin {
+    wait(if start == :resume_in_the_hush { 200ms } else { 300ms + beat - 100ms })
+    tab.click("Pause")
+    match start {
+      :resume_by_space => tab.press("space")
+      :resume_by_p => tab.press("p")
+      else => tab.click("Resume")
+    }
+  }
+
+  for _ in 0..2 {
+    tab.click("Yawn")
+    wait(140ms)
+  }
+
+  tab.click("Yawn")
+  expect tab.is_visible("2 yawns left")
+  wait(40ms)
+  tab.click("Yawn")
+  expect tab.is_visible("1 yawn left") and tab.attribute(css(".own .yawn"), "x") == "0"
+
+  // In the beat after next, the clerk could yawn again, and that's sketched.
+  wait(beat * 2 - 60ms)
+  expect tab.count(css(".own .sketch")) == 0
+  wait(100ms)
+  expect tab.attribute(css(".own .sketch"), "x") == "2"
+}
+
 test "P pauses and resumes a sitting, but doesn't begin one" {
   tab = open_game()
   tab.press("p")

@@ -120,3 +120,28 @@ test "Space held through the adjournment leaves the minutes open" {
   tab.key_up("space")
   expect tab.is_visible("Day 1 is adjourned")
 }
+
+fn keep_holding(tab: BrowserTab, key: Str) {
+  for _ in 0..4 {
+    wait(500ms)
+    tab.key_repeat(key)
+  }
+
+  tab.key_up(key)
+}
+
+test "a key that works a button acts once for each press, into the minutes and out of them" {
+  (key, yawns) = (each("space", "enter"), each(0, 2))
+  tab = open_game()
+  play(tab, [6, 21][..yawns], 28)
+  tab.key_down(key)
+  keep_holding(tab, key)
+  expect tab.is_visible("Day 1 is adjourned")
+  tab.key_down(key)
+  keep_holding(tab, key)
+  expect tab.is_visible("Begin the sitting")
+  expect tab.is_visible(if yawns == 2 { "Agenda for day 2" } else { "Agenda for day 1" })
+  tab.key_down(key)
+  keep_holding(tab, key)
+  expect tab.is_visible("Yawn") and tab.is_visible("2 yawns left")
+}
