@@ -29,8 +29,6 @@ amendments applied.
 5. **How long is the clerk's yawn catching?** It's catching for one beat, but drawn for two. On day
    5, yawn in beat 11: Dozania lowers his newspaper in beat 12, sees the clerk yawning and is spared.
    A longer yawn would change saved treaties, and a shorter picture could be gone in a blink.
-6. **Should a double click on Begin or Resume spend a yawn?** It does, which is also the way to yawn
-   in the very beat of a recess. The button could ignore the second click.
 
 ## Playing
 
@@ -97,8 +95,8 @@ These are only tested:
 - The page draws what the rules say: the arms, the lines of sight, the notes and their sketch, the
   agenda, the scores, the treaty and its download. For two whole days, the hall and the agenda are
   compared with the rules in every beat.
-- The clock: each pace, the pause when the window loses the focus, and a long gap between frames.
-  The three `tested claim`s in game.stet are checked after each event of a page test.
+- The clock: each pace, the hush, the pause when the window loses the focus, and a long gap between
+  frames. The three `tested claim`s in game.stet are checked after each event of a page test.
 - The controls, sketching by mouse, keys or finger, and the fit on a phone that's held upright.
 - Saving: that it happens at the last vote, storage that's full or erased, two tabs at once, the
   warning for a day that isn't saved, and that a day without a yawn adds nothing to the treaty.
@@ -124,6 +122,10 @@ plays when, and nobody has listened to them.
 - If a day can't be saved, a notice says so from its last vote, until it's dismissed, a save works
   or the minutes say it instead. The day stays in the treaty until the page is closed, and is saved
   along with the next, unless that would erase what another tab has saved meanwhile.
+- Begin and Resume start with a hush of 0.3 seconds at any pace, as does resuming by Space or P. The
+  clock waits, and a click or a tap on the big button does nothing. Enter counts as a click, but
+  Space yawns at once. The beat that was stopped then runs its full length.
+- Only a fresh press of Space or Enter works the big button, or a button in the minutes.
 - A sitting pauses when the window loses the focus, until the player resumes it. A gap between
   frames counts as a quarter of a second at most, so no beat is skipped.
 - Only the beats of the yawns are saved, and the treaty is worked out from those. So a change to a

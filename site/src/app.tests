@@ -1,5 +1,5 @@
 import test_tabs { css }
-import ./playing { begin, open_game, open_game_after, play, wait_beats }
+import ./playing { begin, open_game, open_game_after, play, settle, wait_beats }
 
 with test_tabs
 
@@ -35,6 +35,7 @@ test "nothing moves during a pause, and resuming isn't a yawn" {
   wait_beats(3)
   expect tab.count(css(".arm.raised")) == 0 and tab.is_visible("A short recess. Nobody move.")
   tab.press("space")
+  settle()
   wait_beats(2)
   expect tab.count(css(".arm.raised")) == 2 and tab.is_visible("1 yawn left")
 }

@@ -8,6 +8,8 @@ import ./sound
 
 pub type Phase = briefing | running | paused | adjourned
 
+const hush_length = 300ms
+
 pub var number: DayNumber = progress.next_day
 pub var today = Sitting(conference.day(@number))
 pub var phase = Phase.briefing
@@ -33,7 +35,7 @@ tested claim 0.0 <= @fraction < 1.0
 pub fn press_the_button() {
   match @phase {
     :briefing | :paused => {
-      @phase = :running
+      start_the_clock()
       sound.gavel()
     }
     :running => if @today.yawn() { sound.clerk_yawns() }
@@ -41,8 +43,27 @@ pub fn press_the_button() {
   }
 }
 
+// A click in the hush is taken for the second half of a double click.
+pub fn click_the_button() {
+  if @phase == :running and hush.running { return }
+  press_the_button()
+}
+
+// The beat starts over, so that there's time to click in it after the hush.
+fn start_the_clock() {
+  @phase = :running
+  @fraction = 0.0
+  hush()
+}
+
+action hush() {
+  restart if running
+
+  await sleep(hush_length)
+}
+
 pub fn toggle_pause() {
-  if @phase == :running { @phase = :paused } else if @phase == :paused { @phase = :running }
+  if @phase == :running { @phase = :paused } else if @phase == :paused { start_the_clock() }
 }
 
 pub fn pause() {
@@ -62,7 +83,7 @@ pub fn open_day(chosen: DayNumber) {
 }
 
 task keep_time {
-  run while @phase == :running
+  run while @phase == :running and not hush.running
 
   var last_frame = await Window.next_frame()
   loop {

@@ -1,5 +1,5 @@
 import test_tabs { css, wait }
-import ./playing { begin, open_game, open_game_after, play, read_treaty, wait_beats }
+import ./playing { begin, open_game, open_game_after, play, read_treaty, settle, wait_beats }
 
 with test_tabs
 
@@ -15,6 +15,7 @@ test "the conference waits whenever the window loses the focus, until the clerk 
     wait_beats(12)
     expect tab.is_visible("A short recess. Nobody move.") and tab.count(css(".outcome")) == 0
     tab.click("Resume")
+    settle()
   }
 
   wait_beats(1)
@@ -35,11 +36,12 @@ test "a visit to another window neither begins a day nor reopens one" {
 }
 
 test "a long gap between frames counts as a quarter of a second" {
-  // So ten beats of 750 ms take 30 frames. A wait ends with a frame, so these are whole seconds.
+  // So ten beats of 750 ms take 30 frames, after the one that's lost to the hush. A wait ends with
+  // a frame, so these are whole seconds.
   tab = open_game()
   tab.set_frame_rate(1)
   tab.click("Begin the sitting")
-  wait(29s)
+  wait(30s)
   expect tab.count(css(".outcome")) == 0
   wait(1s)
   expect tab.count(css(".outcome")) == 1
@@ -51,7 +53,7 @@ test "each pace has its own length of beat, however fast the frames come" {
   tab.set_frame_rate(each(5, 30))
   for _ in 0..presses { tab.click(css("[aria-label^=Pace]")) }
   tab.click("Begin the sitting")
-  wait(beat * 10 - 100ms)
+  wait(300ms + beat * 10 - 100ms)
   expect tab.count(css(".outcome")) == 0
   wait(550ms)
   expect tab.count(css(".outcome")) == 1
@@ -103,6 +105,7 @@ test "P pauses and resumes a sitting, but doesn't begin one" {
   wait_beats(3)
   expect tab.is_visible("Resume") and tab.count(css(".outcome")) == 0
   tab.press("p")
+  settle()
   wait_beats(1)
   expect tab.is_visible("Yawn") and tab.count(css(".outcome")) == 1
 }

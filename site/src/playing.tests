@@ -17,10 +17,12 @@ pub fn open_game_after(best_yawns: Str) -> BrowserTab {
   tab
 }
 
-// This leaves the clock in the middle of beat 0, well clear of its edges.
+// This waits out the hush, and leaves the clock in the middle of a beat, well clear of its edges.
+pub fn settle() { wait(750ms) }
+
 pub fn begin(tab: BrowserTab) {
   tab.click("Begin the sitting")
-  wait(450ms)
+  settle()
 }
 
 pub fn wait_beats(beats: Int) { wait(750ms * beats) }

@@ -20,6 +20,11 @@ pub const commands: List<shortcuts.Command<Command>> = [
 // Holding an arrow key keeps the sketch moving. Any other key acts once for each press.
 pub fn Command.repeats(self) -> Bool { self is :later | :earlier }
 
+// The browser would let a held Space or Enter press whichever button has the focus.
+pub fn ignore_held_press(event: KeyEvent) {
+  if event.repeat and (event.key == " " or event.key == "Enter") { event.prevent_default() }
+}
+
 pub fn run(command: Command) {
   match command {
     :press => game.press_the_button()
@@ -72,7 +77,8 @@ view TheButton() {
     class="the-button"
     autofocus
     class.spent={game.phase == :running and not game.today.can_yawn()}
-    on.click={game.press_the_button()}
+    on.click={game.click_the_button()}
+    on.keydown={ignore_held_press(event)}
   >
     {button_label(game.phase)}
   </button>

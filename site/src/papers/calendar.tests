@@ -1,5 +1,5 @@
 import test_tabs { BrowserTab, css }
-import ../playing { open_game, open_game_after, play, read_treaty, wait_beats }
+import ../playing { open_game, open_game_after, play, read_treaty, settle, wait_beats }
 
 with test_tabs
 
@@ -26,6 +26,7 @@ test "opening a paper stops the clock" {
   tab.click("Close")
   expect tab.count(css(".outcome")) == 0
   tab.press("space")
+  settle()
   wait_beats(2)
   expect tab.count(css(".outcome")) == 1 and tab.count(css("dialog")) == 0
 }

@@ -1,5 +1,6 @@
 // The minutes, which say what came of the day that has just been adjourned.
 import widgets/dialog
+import ../desk/controls
 import ../game
 import ../progress
 import ../rules/diary
@@ -21,7 +22,11 @@ pub view Minutes() {
   live is_perfect = @earned == 3
 
   if not @is_open { return }
-  <dialog.Dialog aria-label="The minutes" on.close={@is_open = false}>
+  <dialog.Dialog
+    aria-label="The minutes"
+    on.close={@is_open = false}
+    on.keydown={controls.ignore_held_press(event)}
+  >
     <div class="minutes">
       <p class="eyebrow">"Day {game.number} is adjourned"</p>
       <h2>{verdict(@earned)}</h2>
