@@ -1,5 +1,5 @@
 import test_tabs { css }
-import ../playing { begin, open_game, open_game_after, wait_beats }
+import ../playing { begin, open_game, open_game_after, play, wait_beats }
 import ../rules/conference
 import ../rules/sitting
 
@@ -46,4 +46,18 @@ test "in every beat, the hall and the agenda show what the rules say" with test_
       == failed.map(it => it.item.motion.phrase.words)
     wait_beats(1)
   }
+}
+
+test "the clerk yawns for one beat, recovers for one, and is then as usual" with test_tabs {
+  // Dozania lowers his newspaper in beat 12.
+  tab = open_game_after("[[],[],[],[]]")
+  play(tab, [], 11)
+  tab.click("Yawn")
+  expect tab.count(css(".clerk .gape")) == 1 and tab.count(css(".clerk.recovering")) == 0
+  wait_beats(1)
+  expect tab.count(css(".clerk .gape")) == 0 and tab.count(css(".clerk.recovering")) == 1
+  wait_beats(1)
+  expect tab.count(css(".clerk .gape, .clerk.recovering")) == 0
+  expect tab.texts(css(".place-card.stretching")) == ["Kipland"]
+  expect tab.texts(css(".place-card.alert")).has("Dozania")
 }
