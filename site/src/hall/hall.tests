@@ -34,6 +34,14 @@ test "in every beat, the hall and the agenda show what the rules say" with test_
         "Stretching: {titles.join(", ")}."
       }
 
+    // A mouth is open just when its yawn is catching.
+    expect tab.count(css(".clerk .gape")) == if day.solution.has(beat) { 1 } else { 0 }
+    expect tab.count(css(".clerk.recovering")) == if day.solution.has(beat - 1) { 1 } else { 0 }
+    for nation in day.delegates.map(it => it.nation) {
+      expect tab.count(css("[data-nation={nation.name}] .gape"))
+        == if stretching.has(nation) { 1 } else { 0 }
+    }
+
     readers = day.delegates.filter(it => it.is_reading(beat))
     expect tab.count(css(".newspaper")) == readers.size
     expect tab.count(css(".sightline.blocked")) == readers.sum(it => it.watches.size)
