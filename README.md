@@ -26,9 +26,6 @@ amendments applied.
    saves, which is a day or two. Stet's `:unsent` storage outlasts that, but the saves would have to
    move there. And a diary that can't be read starts the conference afresh without a word. Its text
    is kept under "diary.unread", which the page never offers back.
-5. **How long is the clerk's yawn catching?** It's catching for one beat, but drawn for two. On day
-   5, yawn in beat 11: Dozania lowers his newspaper in beat 12, sees the clerk yawning and is spared.
-   A longer yawn would change saved treaties, and a shorter picture could be gone in a blink.
 
 ## Playing
 
@@ -107,8 +104,9 @@ plays when, and nobody has listened to them.
 ## Where the brief was silent
 
 - Time moves in beats. A delegate's yawn is catching for as long as they stretch, and the clerk's
-  for the beat in which it's released. The clerk has no vote, gets two or three yawns a day, and
-  can't yawn in two beats running.
+  for the beat in which it's released. It's drawn only in that beat, and the next shows the clerk
+  recovering, mouth shut. The clerk has no vote, gets two or three yawns a day, and can't yawn in
+  two beats running.
 - Each motion says how many arms it needs. Some also need a particular nation's arm.
 - An amendment either rewords its clause, which drops any earlier riders, or adds a rider. If its
   clause failed, it has no effect.

@@ -2,7 +2,7 @@
 import ../game
 import ../rules/nations { Delegate, Nation, Person }
 import ./costumes { FlagCloth }
-import ./people { Chair, Clerk, Diplomat }
+import ./people { Chair, Clerk, Diplomat, Pose }
 import ./scenery
 import ./seating
 import ./speech { Speech }
@@ -26,7 +26,7 @@ pub view Hall() {
       for index, delegate in @delegates { <PlaceCard index={index} nation={delegate.nation}/> }
       <YawnsOnTheirWay/>
       <g transform="translate({seating.middle} 468) scale(1.1)">
-        <Clerk is_yawning={game.today.is_out_of_breath()}/>
+        <Clerk pose={clerks_pose()}/>
       </g>
     </svg>
   </section>
@@ -36,6 +36,11 @@ fn description() -> Text {
   stretching = @delegates.filter(it => @room.mood(it.nation) == :stretching)
   if stretching.is_empty() { return "Nobody is stretching." }
   "Stretching: {stretching.map(it => it.nation.title).join(", ")}."
+}
+
+fn clerks_pose() -> Pose {
+  if @room.yawns.has(@room.beat) { return :stretching }
+  if game.today.is_out_of_breath() { :recovering } else { :writing }
 }
 
 view Seat(index: Int, delegate: Delegate) {

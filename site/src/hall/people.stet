@@ -90,19 +90,25 @@ view Teacup() {
   </g>
 }
 
-pub view Clerk(is_yawning: Bool) {
-  <g class="person clerk" class.stretching={is_yawning}>
+pub table Pose | face: Mood {
+  writing      | :alert
+  stretching   | :stretching
+  recovering   | :immune
+}
+
+pub view Clerk(pose: Pose) {
+  <g class="person clerk {pose.name}">
     <path d="M-26 10V-18Q-26-38 0-38T26-18V10Z" fill="#f4ecd8"/>
     <path d="M-17 10V-35L0-18 17-35V10Z" fill="#c9972f"/>
     <path d="M-8-35 8-27V-35L-8-27Z" fill="#c42f47"/>
     <g transform="translate(0 -58)">
       <g class="head">
-        <Face skin="#e9b68c" mood={if is_yawning { :stretching } else { :alert }}/>
+        <Face skin="#e9b68c" mood={pose.face}/>
         <path
           d="M-23-3C-30-26-8-30 0-28L5-36 7-27C22-28 27-14 23-3Q16-17 8-16-10-9-19-13Z"
           fill="#6b3f26"
         />
-        if is_yawning { <ellipse cx="12" cy="19" rx="7" ry="9" fill="#e9b68c"/> }
+        if pose == :stretching { <ellipse cx="12" cy="19" rx="7" ry="9" fill="#e9b68c"/> }
       </g>
     </g>
     <path d="M-62-12H62L72 20H-72Z" fill="#9a6238"/>
