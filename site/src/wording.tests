@@ -17,7 +17,7 @@ test "with just enough arms, it's the missing seconders who are named, and only 
 
 test "an amendment to a clause that failed is said to have had no effect" {
   today = sitting.replay(scripted_days.all[3], [15])
-  expect outcome(today.votes()[2], today) == "Passed with 5 arms, but had nothing to amend"
+  expect outcome(today.votes()[2], today) == "Passed with 5 arms, but item 1 had failed"
 }
 
 test "a rider is read out after its clause, as that stands when the rider comes up" {

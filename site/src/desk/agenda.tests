@@ -1,5 +1,5 @@
 import test_tabs { css }
-import ../playing { open_game, play, wait_beats }
+import ../playing { open_game, open_game_after, play, read_treaty, wait_beats }
 
 with test_tabs
 
@@ -27,4 +27,17 @@ test "the chair counts the arms that are drawn, and the agenda records each resu
   expect tab.texts(css(".bubble")) == ["Only 2 arms. The motion fails."]
   expect tab.texts(css(".agenda .terms"))
     == ["Passed with 3 arms", "Failed with 0 of 2 arms", "Failed with 2 of 3 arms"]
+}
+
+test "an amendment names its own day's failed item, and leaves an earlier day's clause alone" {
+  set_time_limit(120s)
+  tab = open_game_after("[[],[],[],[],[],[],[],[],[4,20,39],[]]")
+  before = read_treaty(tab)
+  play(tab, [21], 48)
+  expect tab.texts(css(".agenda .outcome"))[3] == "Passed with 5 arms, but item 1 had failed"
+  expect tab.has_text(css(".minutes .total"), "Worth 0 of")
+  tab.press("escape")
+  expect before.has("Glaciers shall be preserved.") and read_treaty(tab) == before
+  tab.click("How to play")
+  expect tab.has_text(css(".handbook"), "An amendment belongs to the item on its own day's agenda.")
 }
