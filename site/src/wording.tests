@@ -1,3 +1,4 @@
+import ./rules/conference
 import ./rules/scripted_days
 
 test "a vote that lacks only its seconder says so" {
@@ -18,6 +19,34 @@ test "with just enough arms, it's the missing seconders who are named, and only 
 test "an amendment to a clause that failed is said to have had no effect" {
   today = sitting.replay(scripted_days.all[3], [15])
   expect outcome(today.votes()[2], today) == "Passed with 5 arms, but item 1 had failed"
+}
+
+test "on any day, a motion that passes names an item just when that's its clause, and failed" {
+  set_time_limit(120s)
+  var named = Set<Int>()
+  for number in 1..=30 {
+    day = conference.day(number)
+    for beat in 0..day.length() {
+      today = sitting.replay(day, [beat])
+      called = today.votes()
+      for vote in called.filter(it => it.is_passed) {
+        var expected = "Passed with {arms(vote.arms)}"
+        for at, other in called {
+          motion = other.item.motion
+          if motion.kind == :clause
+              and motion.subject == vote.item.motion.subject
+              and not other.is_passed {
+            expected.add(", but item {at + 1} had failed")
+            named.add(at + 1)
+          }
+        }
+
+        expect outcome(vote, today) == expected
+      }
+    }
+  }
+
+  expect named.size > 3
 }
 
 test "a rider is read out after its clause, as that stands when the rider comes up" {
