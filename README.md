@@ -14,14 +14,6 @@ It's written in Stet, whose pages are experimental. It has been tried only in Ch
 
 ## Open questions for the owner
 
-The first three are about the brief's rule that the treaty contains every passed clause, with later
-amendments applied.
-
-1. **Should an amendment reach a clause from an earlier day?** It reaches only its own day's, though
-   the generated days reuse 24 subjects. Win day 9, which agrees "Glaciers shall be preserved", and
-   then yawn on day 11 only in beat 21. "Glaciers shall be preserved, at shared expense" passes, but
-   "had nothing to amend". The treaty can also repeat or contradict itself. Amending across days, or
-   giving each day new subjects, would change the treaties that people have saved.
 4. **Does the diary need more protection?** A browser that's killed can lose the last minute's
    saves, which is a day or two. Stet's `:unsent` storage outlasts that, but the saves would have to
    move there. And a diary that can't be read starts the conference afresh without a word. Its text
@@ -108,8 +100,10 @@ plays when, and nobody has listened to them.
   recovering, mouth shut. The clerk has no vote, gets two or three yawns a day, and can't yawn in
   two beats running.
 - Each motion says how many arms it needs. Some also need a particular nation's arm.
-- An amendment either rewords its clause, which drops any earlier riders, or adds a rider. If its
-  clause failed, it has no effect.
+- An amendment either rewords its clause, which drops any earlier riders, or adds a rider. It
+  belongs to the item on its own day's agenda. If that failed it has no effect, and the agenda names
+  the item, even if the treaty has the same clause from an earlier day. The generated days reuse 24
+  subjects, so the treaty can repeat or contradict itself.
 - A day is finished once its last vote is called. From then on the attempt is saved, the treaty
   shows it and the next day is open, however badly it went. Before that, a reload, R or choosing a
   day drops the sitting without asking.

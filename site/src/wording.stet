@@ -37,6 +37,12 @@ fn clause_before(rider: Item, today: Sitting) -> Article {
   treaty.draft(standing.map(it => it.motion)).first() else panic("that rider has no clause")
 }
 
+// A clause comes before its amendments, so it's the day's first item with its subject.
+pub fn clause_number(amendment: Item, today: Sitting) -> Int {
+  index = today.day.agenda.find_where(it => it.motion.subject == amendment.motion.subject)
+  1 + (index else panic("that subject isn't on the agenda"))
+}
+
 pub fn requirement(item: Item) -> Text {
   if item.seconders.is_empty() { return "Needs {arms(item.needs)}" }
   "Needs {arms(item.needs)}, with {names(item.seconders)}"
@@ -49,7 +55,7 @@ fn is_moot(vote: Vote, today: Sitting) -> Bool {
 
 pub fn outcome(vote: Vote, today: Sitting) -> Text {
   if is_moot(vote, today) {
-    return "Passed with {arms(vote.arms)}, but had nothing to amend"
+    return "Passed with {arms(vote.arms)}, but item {clause_number(vote.item, today)} had failed"
   }
 
   if vote.is_passed { return "Passed with {arms(vote.arms)}" }

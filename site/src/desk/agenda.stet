@@ -54,7 +54,9 @@ view Entry(index: Int, item: Item, vote: Vote?) {
     <div>
       <p class="motion">{wording.lead_in(item, game.today)} <b>{motion.phrase.words}</b></p>
       <p class="terms">
-        if motion.kind != :clause { <em>"Amends {clause_number(motion.subject)} · "</em> }
+        if motion.kind != :clause {
+          <em>"Amends {wording.clause_number(item, game.today)} · "</em>
+        }
         if vote is some(result) {
           <span class="outcome">{wording.outcome(result, game.today)}</span>
         } else {
@@ -64,10 +66,4 @@ view Entry(index: Int, item: Item, vote: Vote?) {
     </div>
     <span class="worth">{wording.signed(motion.phrase.worth)}</span>
   </li>
-}
-
-// A clause comes before its amendments, so it's the first item with its subject.
-fn clause_number(subject: Str) -> Int {
-  index = game.today.day.agenda.find_where(it => it.motion.subject == subject)
-  1 + (index else panic("that subject isn't on the agenda"))
 }

@@ -38,6 +38,10 @@ pub view Handbook() {
       "clause's words and worth, and any other adds to them. If you're stuck, Hint marks when the "
       "senior clerk would yawn."
     </p>
+    <p>
+      "An amendment belongs to the item on its own day's agenda. If that item failed, it changes "
+      "nothing, even if the treaty has the same clause from an earlier day."
+    </p>
     <shortcuts.Sheet commands={controls.commands}/>
   </div>
 }
