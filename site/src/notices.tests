@@ -23,3 +23,32 @@ test "a diary that can't be read is reported until a day is saved, and is then s
   tab.reload()
   expect tab.is_visible("Agenda for day 2") and not tab.is_visible(afresh)
 }
+
+test "the page says so just when it has a diary that it can't read" {
+  (text, is_readable) = each(
+    ("", false),
+    ("null", false),
+    ("[[6,21]]", false),
+    (`{"best_yawns":[6,21]}`, false),
+    (`{"best_yawns":[[6.5]]}`, false),
+    (`{"best_yawns":[]}`, true),
+    (`{"best_yawns":[[6,21]]}`, true),
+  )
+  tab = open_with_diary(text)
+  wait(1m)
+  expect tab.is_visible(afresh) == not is_readable
+  expect not open_with_diary(none).is_visible(afresh)
+}
+
+test "the notice outlasts a restart and a save that fails, and stays away once it's dismissed" {
+  tab = open_with_diary(cut_short)
+  tab.set_storage_full(true)
+  play(tab, [6], 29)
+  tab.click("Try again")
+  expect tab.is_visible(afresh)
+  tab.click(each("Dismiss", "Very well"))
+  tab.press("space")
+  expect tab.is_visible("Yawn")
+  tab.press("r")
+  expect not tab.is_visible(afresh) and tab.stored(:local, "diary") == cut_short
+}
