@@ -12,13 +12,6 @@ the treaty home.
 
 It's written in Stet, whose pages are experimental. It has been tried only in Chromium.
 
-## Open questions for the owner
-
-4. **Does the diary need more protection?** A browser that's killed can lose the last minute's
-   saves, which is a day or two. Stet's `:unsent` storage outlasts that, but the saves would have to
-   move there. And a diary that can't be read starts the conference afresh without a word. Its text
-   is kept under "diary.unread", which the page never offers back.
-
 ## Playing
 
 Press the big button, or Space, to begin the day and to yawn. The notes under the hall show who will
@@ -87,8 +80,8 @@ These are only tested:
 - The clock: each pace, the hush, the pause when the window loses the focus, and a long gap between
   frames. The three `tested claim`s in game.stet are checked after each event of a page test.
 - The controls, sketching by mouse, keys or finger, and the fit on a phone that's held upright.
-- Saving: that it happens at the last vote, storage that's full or erased, two tabs at once, the
-  warning for a day that isn't saved, and that a day without a yawn adds nothing to the treaty.
+- Saving: that it happens at the last vote, storage that's full, erased or unreadable, two tabs at
+  once, the notices, and that a day without a yawn adds nothing to the treaty.
 
 No rule rests on a check at run time. The sounds are run in a test, but nothing checks which of them
 plays when, and nobody has listened to them.
@@ -114,6 +107,10 @@ plays when, and nobody has listened to them.
 - If a day can't be saved, a notice says so from its last vote, until it's dismissed, a save works
   or the minutes say it instead. The day stays in the treaty until the page is closed, and is saved
   along with the next, unless that would erase what another tab has saved meanwhile.
+- If the diary can't be read, the conference starts afresh, and a notice says so until it's
+  dismissed or a day is saved. That save keeps the old text under "diary.unread", which the page
+  never offers back. Until then, each new visit gets the notice again.
+- A browser that's killed can lose the last minute's saves, which is a day or two.
 - Begin and Resume start with a hush of 0.3 seconds at any pace, as does resuming by Space or P. The
   clock waits, and a click or a tap on the big button does nothing. Enter counts as a click, but
   Space yawns at once. The beat that was stopped then runs its full length.

@@ -4,7 +4,15 @@ import ./papers/papers
 import ./progress
 import ./rules/conference { DayNumber }
 
-// A toast goes when its caller is stopped, so each save takes away the warning about the last.
+// A toast that has a button goes when its caller is stopped, which a save does to both of these.
+
+task warn_if_unreadable {
+  run while progress.is_unreadable
+
+  warning = "Your earlier treaty couldn't be read, so the conference starts afresh."
+  _ = await toasts.show_with_button(warning, "Very well", kind: :warning, duration: 0s)
+}
+
 pub action warn_if_unsaved(number: DayNumber) {
   restart if running
 

@@ -7,6 +7,7 @@ import ./rules/diary { Diary }
 live saved = storage.slot("diary", Diary {}, shows_notice: false)
 
 pub live is_unsaved = @saved.has_failed
+pub live is_unreadable = @saved.is_unreadable
 pub live next_day = @saved.value.next_day()
 pub live best_sittings = @saved.value.sittings()
 
