@@ -1,4 +1,4 @@
-import test_tabs { css }
+import test_tabs { BrowserTab, css }
 import ./playing { begin, open_game, open_game_after, play, settle, wait_beats }
 
 with test_tabs
@@ -78,6 +78,21 @@ test "the fullest day keeps its button in the window of a phone and of a small l
     expect button.y + button.height <= F64(height)
     expect not tab.overflows_horizontally(css("html"))
   }
+}
+
+fn is_in_window(tab: BrowserTab, selector: Str, width: Int, height: Int) -> Bool {
+  box = tab.bounding_box(css(selector))
+  box.x >= 0.0
+    and box.y >= 0.0
+    and box.x + box.width <= F64(width)
+    and box.y + box.height <= F64(height)
+}
+
+test "a phone that's held sideways shows the whole hall and the button" {
+  set_time_limit(120s)
+  tab = open_game_after(each("[]", "[[],[],[],[],[],[],[]]"))
+  tab.resize(844, 390)
+  expect is_in_window(tab, ".hall", 844, 390) and is_in_window(tab, ".the-button", 844, 390)
 }
 
 test "no run of random clicks and keys breaks the page" {

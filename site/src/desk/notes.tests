@@ -1,4 +1,4 @@
-import test_tabs { BrowserTab, css }
+import test_tabs { BrowserTab, css, open_blank_tab, wait }
 import ../playing { open_game, open_game_after, play, wait_beats }
 import ../rules/conference
 import ../rules/sitting
@@ -39,6 +39,24 @@ test "a delegate's habits are given beside their name" {
   tab = open_game()
   expect tab.attribute(css(".labels .lane", text: "San Siesta"), "data-tip")
     == "Yawns 3 beats after seeing one, raises 1 arm for 5, and is then immune for 4."
+}
+
+fn open_phone() -> BrowserTab {
+  tab = open_blank_tab()
+  tab.add_touch_screen()
+  tab.resize(390, 800)
+  tab.store(:local, "preferences", `{"is_muted":true}`)
+  tab.visit("/")
+  tab
+}
+
+test "a tap on a nation's name shows its habits" {
+  tab = open_phone()
+  tab.tap(css(".labels .lane", text: "San Siesta"))
+  wait(1s)
+  expect tab.is_visible(
+    "Yawns 3 beats after seeing one, raises 1 arm for 5, and is then immune for 4."
+  )
 }
 
 test "pointing at a vote's column sketches a yawn in that beat, until the clock starts" {
