@@ -95,6 +95,30 @@ test "a phone that's held sideways shows the whole hall and the button" {
   expect is_in_window(tab, ".hall", 844, 390) and is_in_window(tab, ".the-button", 844, 390)
 }
 
+test "on any phone held sideways, the button is in view with the hall, and with the notes" {
+  set_time_limit(120s)
+
+  // The eighth day has the longest agenda, and the tenth has the most nations.
+  number = each(1, 5, 8, 10)
+  tab = open_game_after("[{List.filled(number - 1, "[]").join(",")}]")
+  for (width, height) in [(667, 375), (740, 360), (844, 340), (844, 390), (932, 430)] {
+    tab.resize(width, height)
+    tab.scroll_by(css(".the-button"), 0.0, -2000.0)
+    for part in [".hall", ".notes"] {
+      if part == ".notes" {
+        tab.scroll_by(css(".the-button"), 0.0, tab.bounding_box(css(part)).y - 10.0)
+      }
+
+      expect is_in_window(tab, part, width, height)
+      expect is_in_window(tab, ".the-button", width, height)
+      expect not tab.bounding_box(css(part)).overlaps(tab.bounding_box(css(".controls")))
+    }
+
+    expect not tab.overflows_horizontally(css("html, .controls"))
+    expect tab.bounding_box(css(".agenda")).height > tab.bounding_box(css(".agenda ol")).height
+  }
+}
+
 test "no run of random clicks and keys breaks the page" {
   set_time_limit(120s)
   open_game_after("[[6,21],[4],[],[5,15,30]]").run_random_steps(80)

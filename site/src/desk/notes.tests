@@ -1,4 +1,4 @@
-import test_tabs { BrowserTab, css, open_blank_tab, wait }
+import test_tabs { BrowserTab, css, open_blank_tab, role, wait }
 import ../playing { open_game, open_game_after, play, wait_beats }
 import ../rules/conference
 import ../rules/sitting
@@ -140,6 +140,33 @@ test "any device can sketch any beat that's left, and gets the counts that the r
     expect bar(tab, ".own .sketch") == "{beat} for 1"
     expect tab.texts(css(".sketched .count")) == to_come.map(it => "{it.arms}/{it.item.needs}")
   }
+}
+
+test "any device gets each nation's own habits, one at a time, until it moves on" {
+  set_time_limit(120s)
+  device = each(Device.all)
+  tab = if device == :finger { open_phone() } else { open_game() }
+  if device == :keyboard { tab.focus("Turn the sound on") }
+  for delegate in conference.day(1).delegates {
+    name = css(".labels .lane", text: delegate.nation.title)
+    match device {
+      :mouse => tab.hover(name)
+      :keyboard => tab.press("tab")
+      :finger => tab.tap(name)
+    }
+
+    wait(1s)
+    expect tab.texts(role(:tooltip)) == [habits(delegate.nation)]
+  }
+
+  match device {
+    :mouse => tab.click("Begin the sitting")
+    :keyboard => tab.press("space")
+    :finger => tab.tap("Begin the sitting")
+  }
+
+  wait(1s)
+  expect tab.count(role(:tooltip)) == 0 and tab.is_visible("Yawn")
 }
 
 test "a held arrow key moves the sketch as far as the day's last beat, and back to this one" {
