@@ -16,8 +16,10 @@ It's written in Stet, whose pages are experimental. It has been tried only in Ch
 
 Press the big button, or Space, to begin the day and to yawn. The notes under the hall show who will
 stretch when, and sketch what one more yawn would do. While the clock is stopped, point at them, tap
-them or use ← and → to sketch a later one. P pauses, R restarts, H shows a hint and M turns the
-sound off. Outside a dialog, Space is always the big button, so use Enter on the others.
+them or use ← and → to sketch a later one. Point at a nation's name there, or tap it, for its
+habits. P pauses, R restarts, H shows a hint and M turns the sound off. Outside a dialog, Space is
+always the big button, so use Enter on the others. On a phone that's held sideways, the button stays
+beside the hall, the notes or the agenda, whichever is scrolled to.
 
 The first eight days are written by hand, and bring in two-armed stretchers, seconders, amendments,
 newspapers and a yawn that goes round forever. After those, each day is made up from its number.
@@ -79,7 +81,8 @@ These are only tested:
   compared with the rules in every beat.
 - The clock: each pace, the hush, the pause when the window loses the focus, and a long gap between
   frames. The three `tested claim`s in game.stet are checked after each event of a page test.
-- The controls, sketching by mouse, keys or finger, and the fit on a phone that's held upright.
+- The controls, the sketch and the habits by mouse, keys or finger, and the fit on a phone that's
+  held upright or sideways.
 - Saving: that it happens at the last vote, storage that's full, erased or unreadable, two tabs at
   once, the notices, and that a day without a yawn adds nothing to the treaty.
 
@@ -125,6 +128,7 @@ plays when, and nobody has listened to them.
 In site/src, game.stet has the state and the clock. hall/ is the picture, desk/ has the agenda, the
 notes and the controls, and papers/ has the dialogs.
 
-The page uses Stet's look, icons, dialog, tabs, toasts, tooltips, shortcuts, data_table and
-diff_view. The notes aren't a data_table, since they're a chart on a time axis, with nothing to
-sort.
+The page uses Stet's look, icons, dialog, tabs, toasts, tooltips, floating, shortcuts, data_table
+and diff_view. The notes aren't a data_table, since they're a chart on a time axis, with nothing to
+sort. A tapped nation's habits aren't a popover from menus, since they're only a tooltip's words,
+and shouldn't take the focus from a sitting.

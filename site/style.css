@@ -71,6 +71,19 @@ h2, h3 { font-family: var(--font-heading); }
   .conference { grid-template: "hall" "notes" "controls" "agenda" / minmax(0, 1fr); gap: 0.5rem; min-height: 0; }
 }
 
+/* On a phone held sideways, the controls stay beside whatever is scrolled to. The hall is as wide as
+   the window's height allows, once the masthead and the chair's words have had theirs. */
+@media (orientation: landscape) and (height <= 32rem) {
+  .page { padding: 0 0.5rem 1rem; }
+  .masthead { padding: 0.2rem 0; }
+  .masthead h1 { font-size: 1.1rem; }
+  .conference {
+    grid-template: "hall controls" "notes controls" "agenda controls" / minmax(0, calc((100dvh - 8rem) / 0.48)) minmax(11rem, 1fr);
+    gap: 0.5rem;
+    min-height: 0;
+  }
+}
+
 @media (max-width: 40rem) {
   .toasts { --toasts-inset: 2.8rem auto auto 0.5rem; width: calc(100vw - 1rem); }
 }

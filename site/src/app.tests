@@ -1,5 +1,5 @@
 import test_tabs { BrowserTab, css }
-import ./playing { begin, open_game, open_game_after, play, settle, wait_beats }
+import ./playing { begin, open_game, open_game_after, open_phone, play, settle, wait_beats }
 
 with test_tabs
 
@@ -100,7 +100,9 @@ test "on any phone held sideways, the button is in view with the hall, and with 
 
   // The eighth day has the longest agenda, and the tenth has the most nations.
   number = each(1, 5, 8, 10)
-  tab = open_game_after("[{List.filled(number - 1, "[]").join(",")}]")
+  tab = open_phone(844, 390)
+  tab.store(:local, "diary", `{"best_yawns":[` + List.filled(number - 1, "[]").join(",") + "]}")
+  tab.reload()
   for (width, height) in [(667, 375), (740, 360), (844, 340), (844, 390), (932, 430)] {
     tab.resize(width, height)
     tab.scroll_by(css(".the-button"), 0.0, -2000.0)

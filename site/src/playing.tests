@@ -1,11 +1,21 @@
 // Steps that the page tests share.
-import test_tabs { BrowserTab, css, open_tab, wait }
+import test_tabs { BrowserTab, css, open_blank_tab, open_tab, wait }
 
 // The sound is off, which lets a test stay in the simulated browser.
 pub fn open_game() -> BrowserTab {
   tab = open_tab("/")
   tab.set_frame_rate(8)
   tab.store(:local, "preferences", `{"is_muted":true}`)
+  tab
+}
+
+// A touch screen gets larger buttons.
+pub fn open_phone(width: Int, height: Int) -> BrowserTab {
+  tab = open_blank_tab()
+  tab.add_touch_screen()
+  tab.resize(width, height)
+  tab.store(:local, "preferences", `{"is_muted":true}`)
+  tab.visit("/")
   tab
 }
 

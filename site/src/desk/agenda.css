@@ -22,6 +22,6 @@ aside b { color: var(--tone); }
 .sketch { --tone: var(--pencil); }
 
 /* Beside the hall, a long agenda scrolls, so that it can't push the button out of the window. */
-@media (width > 56rem) {
+@media (width > 56rem) and (height > 32rem) {
   .agenda { contain: size; overflow-y: auto; }
 }

@@ -27,3 +27,10 @@ kbd { border-radius: 4px; color: inherit; }
 .extras button { padding-inline: 0.45rem; }
 .extras button[aria-pressed="true"] { background: var(--paper); color: var(--ink); }
 .extras { display: flex; align-items: center; justify-content: space-between; }
+
+@media (orientation: landscape) and (height <= 32rem) {
+  .controls { position: sticky; top: 0.5rem; align-self: start; }
+  .the-button { height: 35dvh; white-space: normal; }
+  .key-hint { display: none; }
+  .extras { display: grid; grid-template-columns: 1fr 1fr; }
+}

@@ -2,7 +2,7 @@
 
 /* The two columns line up because their rows stretch in the same way. */
 .labels, .chart { position: relative; display: flex; flex-direction: column; min-width: 0; white-space: nowrap; }
-.labels > * { display: flex; align-items: center; gap: 0.4rem; }
+.labels > * { display: flex; align-items: center; justify-content: start; gap: 0.4rem; }
 .heading { flex: 0 0 1.4rem; }
 .lane { position: relative; flex: 1 0 auto; height: 1rem; }
 .lane:nth-child(even) { background: #8a6d2f12; }

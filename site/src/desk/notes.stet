@@ -1,4 +1,5 @@
 // The clerk's notes: a chart of who stretches when, with a pencil sketch of one more yawn.
+import widgets/floating
 import ../game
 import ../hall/costumes { Flag }
 import ../rules/nations { Delegate, Nation }
@@ -38,12 +39,7 @@ pub view Notes() {
     <div class="labels">
       <h2 class="eyebrow heading">"Your notes"</h2>
       <div class="lane own">"You"</div>
-      for delegate in @day.delegates {
-        <div class="lane" tabindex="0" data-tip={habits(delegate.nation)}>
-          <Flag nation={delegate.nation}/>
-          {delegate.nation.title}
-        </div>
-      }
+      for delegate in @day.delegates { <Name nation={delegate.nation}/> }
       <div class="tally">"Arms / needed"</div>
       <div class="tally sketched">
         if @trial_beat == @now { "If you yawn now" } else { "If you yawn there" }
@@ -66,11 +62,43 @@ pub view Notes() {
     </div>
     <Legend/>
   </section>
+  <TappedHabits/>
 }
 
 fn habits(nation: Nation) -> Text {
   "Yawns {nation.delay.with_noun("beat", "beats")} after seeing one, raises "
     + "{wording.arms(nation.arms)} for {nation.stretch}, and is then immune for {nation.immunity}."
+}
+
+// A tooltip never shows for a finger, so a tap opens the same words until the next press or scroll.
+var tapped: Nation? = none
+
+task close_habits {
+  run while @tapped is not none
+
+  _ = await Window.wait_for_input(takes_escape: false)
+  @tapped = none
+}
+
+view Name(nation: Nation) {
+  <button
+    class="lane plain"
+    id="name-{nation.name}"
+    data-tip={habits(nation)}
+    on.click={@tapped = nation}
+    on.pointerleave={if not event.touch { @tapped = none }}
+  >
+    <Flag nation={nation}/>
+    {nation.title}
+  </button>
+}
+
+view TappedHabits() {
+  nation = @tapped else return
+
+  <floating.Panel id="habits" anchor={:element("#name-{nation.name}")}>
+    <p role="tooltip">{habits(nation)}</p>
+  </floating.Panel>
 }
 
 view VoteColumns() {

@@ -1,5 +1,5 @@
-import test_tabs { BrowserTab, css, open_blank_tab, role, wait }
-import ../playing { open_game, open_game_after, play, wait_beats }
+import test_tabs { BrowserTab, css, role, wait }
+import ../playing { open_game, open_game_after, open_phone, play, wait_beats }
 import ../rules/conference
 import ../rules/sitting
 
@@ -41,17 +41,8 @@ test "a delegate's habits are given beside their name" {
     == "Yawns 3 beats after seeing one, raises 1 arm for 5, and is then immune for 4."
 }
 
-fn open_phone() -> BrowserTab {
-  tab = open_blank_tab()
-  tab.add_touch_screen()
-  tab.resize(390, 800)
-  tab.store(:local, "preferences", `{"is_muted":true}`)
-  tab.visit("/")
-  tab
-}
-
 test "a tap on a nation's name shows its habits" {
-  tab = open_phone()
+  tab = open_phone(390, 800)
   tab.tap(css(".labels .lane", text: "San Siesta"))
   wait(1s)
   expect tab.is_visible(
@@ -145,7 +136,7 @@ test "any device can sketch any beat that's left, and gets the counts that the r
 test "any device gets each nation's own habits, one at a time, until it moves on" {
   set_time_limit(120s)
   device = each(Device.all)
-  tab = if device == :finger { open_phone() } else { open_game() }
+  tab = if device == :finger { open_phone(390, 800) } else { open_game() }
   if device == :keyboard { tab.focus("Turn the sound on") }
   for delegate in conference.day(1).delegates {
     name = css(".labels .lane", text: delegate.nation.title)
@@ -158,6 +149,10 @@ test "any device gets each nation's own habits, one at a time, until it moves on
     wait(1s)
     expect tab.texts(role(:tooltip)) == [habits(delegate.nation)]
   }
+
+  // Each name is level with its lane of the chart.
+  expect tab.bounding_boxes(css(".labels .lane")).map(it => it.y)
+    == tab.bounding_boxes(css(".chart .lane")).map(it => it.y)
 
   match device {
     :mouse => tab.click("Begin the sitting")

@@ -15,4 +15,9 @@ p { position: relative; padding: 0.45em 1em; color: var(--ink); box-shadow: 0 3p
 @container (max-width: 40rem) {
   .speech { position: static; min-height: 6.2rem; padding: 0.3rem 0.5rem; background: #d3b985; }
   .memo { padding: 0.3em 0.6em; font-size: 0.78rem; line-height: 1.25; }
+
+  @media (orientation: landscape) and (height <= 32rem) {
+    .speech { min-height: 4.5rem; padding-block: 0; }
+    .memo { padding-block: 0.2em; font-size: 0.72rem; }
+  }
 }
