@@ -81,13 +81,13 @@ These are only tested:
   compared with the rules in every beat.
 - The clock: each pace, the hush, the pause when the window loses the focus, and a long gap between
   frames. The three `tested claim`s in game.stet are checked after each event of a page test.
+- Which sound plays in which beat, through the first day, and that none does with the sound off.
 - The controls, the sketch and the habits by mouse, keys or finger, and the fit on a phone that's
   held upright or sideways.
 - Saving: that it happens at the last vote, storage that's full, erased or unreadable, two tabs at
   once, the notices, and that a day without a yawn adds nothing to the treaty.
 
-No rule rests on a check at run time. The sounds are run in a test, but nothing checks which of them
-plays when, and nobody has listened to them.
+No rule rests on a check at run time. Nobody has listened to the sounds.
 
 ## Where the brief was silent
 
@@ -118,6 +118,9 @@ plays when, and nobody has listened to them.
   clock waits, and a click or a tap on the big button does nothing. Enter counts as a click, but
   Space yawns at once. The beat that was stopped then runs its full length.
 - Only a fresh press of Space or Enter works the big button, or a button in the minutes.
+- A yawn is heard in the beat when it starts. The gavel falls at each vote, and when the big button
+  begins or resumes a sitting. A motion that passes gets a rising tune if it's useful, and a falling
+  one if it's ridiculous.
 - A sitting pauses when the window loses the focus, until the player resumes it. A gap between
   frames counts as a quarter of a second at most, so no beat is skipped.
 - Only the beats of the yawns are saved, and the treaty is worked out from those. So a change to a

@@ -9,6 +9,9 @@ import ./game
 import ./hall/hall { Hall }
 import ./papers/minutes { Minutes }
 import ./papers/papers { OpenPaper, PaperButtons }
+import ./sound { Speaker, WebAudio }
+
+with Speaker = WebAudio {}
 
 view Page() {
   var listener = shortcuts.Listener()

@@ -3,11 +3,23 @@ import browser
 import ./preferences
 import ./rules/nations { Nation }
 
+// Tests listen here, in place of the browser. Pitches are in hertz, and times are in seconds.
+pub port Speaker {
+  yawn(pitch: F64, seconds: F64)
+  strike(pitches: [F64], after: F64, ring: F64)
+}
+
+pub data WebAudio {}
+
+pub WebAudio is Speaker {
+  fn yawn(self, pitch: F64, seconds: F64) { synthesize_yawn(pitch, seconds) }
+  fn strike(self, pitches: [F64], after: F64, ring: F64) { synthesize_notes(pitches, after, ring) }
+}
+
 // A browser allows sound only after a click or a key press, so this is made for the first noise.
 var audio: AudioContext? = none
 
-fn speaker() -> AudioContext? {
-  if preferences.is_muted { return none }
+fn audio_context() -> AudioContext? {
   if @audio is none and window.supports("AudioContext") { @audio = AudioContext() }
   @audio
 }
@@ -20,9 +32,17 @@ pub fn delegate_yawns(nation: Nation) {
   yawn(F64(pitch), 0.7 + 0.22 * F64(nation.stretch))
 }
 
-// The voice rises and then sags, while a filter opens and closes like a mouth.
 fn yawn(pitch: F64, seconds: F64) {
-  context = speaker() else return
+  if not preferences.is_muted { Speaker.yawn(pitch, seconds) }
+}
+
+fn strike(pitches: [F64], after: F64, ring: F64) {
+  if not preferences.is_muted { Speaker.strike(pitches, after, ring) }
+}
+
+// The voice rises and then sags, while a filter opens and closes like a mouth.
+fn synthesize_yawn(pitch: F64, seconds: F64) {
+  context = audio_context() else return
   start = context.current_time
   (peak, end) = (start + seconds * 0.3, start + seconds)
 
@@ -56,9 +76,9 @@ pub fn fanfare(is_useful: Bool) {
   strike(tune, after: 0.4, ring: 0.5)
 }
 
-// Plays the notes one after another. `after` and `ring` are in seconds.
-fn strike(pitches: [F64], after: F64 = 0.0, ring: F64 = 0.2) {
-  context = speaker() else return
+// Plays the notes one after another.
+fn synthesize_notes(pitches: [F64], after: F64, ring: F64) {
+  context = audio_context() else return
   for at, pitch in pitches {
     start = context.current_time + after + 0.15 * F64(at)
     tone = OscillatorNode(context, frequency: pitch, type: :triangle)

@@ -1,0 +1,79 @@
+import test_tabs { BrowserTab }
+import ./playing { begin, open_game, wait_beats }
+
+// Notes down each sound by what it's like. Notes that are struck are told apart by their tune.
+shared type Ear { heard: List<Text> = [], last_strike: F64 = 0.0 }
+
+Ear is Speaker {
+  fn yawn(edit self, pitch: F64, _seconds: F64) { @heard.push(voice(pitch.to_int() else 0)) }
+
+  fn strike(edit self, pitches: [F64], after: F64, _ring: F64) {
+    @heard.push(match pitches {
+      [_, _] => "gavel"
+      [a, b, c] if a < b < c and after > @last_strike => "rising"
+      [a, b, c] if a > b > c and after > @last_strike => "falling"
+      else => "an odd tune, or one that's ahead of the gavel"
+    })
+
+    @last_strike = after
+  }
+}
+
+table voice(pitch: Int) -> Str {
+  300  => "clerk"
+  208  => "San Siesta"
+  238  => "Dozania"
+  241  => "Kipland"
+  247  => "Upper Duvet"
+  else => "a stranger"
+}
+
+with test_tabs, Speaker = Ear {}
+
+// Plays the first day to its end, and gives a line for each beat in which anything was heard.
+fn listen(tab: BrowserTab, yawns: [Int]) -> List<Text> {
+  var lines = List<Text>(), noted = 0
+  begin(tab)
+  for beat in 0..=29 {
+    if yawns.has(beat) { tab.click("Yawn") }
+    heard = Speaker.heard[noted..].join(", ")
+    if not heard.is_empty() { lines.push("{beat}: {heard}") }
+    noted = Speaker.heard.size
+    wait_beats(1)
+  }
+
+  lines
+}
+
+fn open_with_sound() -> BrowserTab {
+  tab = open_game()
+  tab.click("Turn the sound on")
+  tab
+}
+
+test "each yawn is heard as it starts, and a useful motion that passes gets the rising tune" {
+  expect listen(open_with_sound(), [6, 21]) == [
+    "0: gavel",
+    "6: clerk",
+    "8: Kipland, Dozania",
+    "10: Upper Duvet, gavel, rising",
+    "11: San Siesta",
+    "18: gavel",
+    "21: clerk",
+    "23: Kipland, Dozania",
+    "25: Upper Duvet",
+    "26: San Siesta, gavel, rising",
+  ]
+}
+
+test "a ridiculous motion that passes gets the falling tune, and one that fails gets none" {
+  expect listen(open_with_sound(), [3, 14]).filter(it => it.contains("gavel"))
+    == ["0: gavel", "10: gavel, rising", "18: gavel, falling", "26: gavel"]
+}
+
+test "a yawn that the clerk hasn't the breath or the allowance for makes no sound" {
+  expect listen(open_with_sound(), [3, 4, 14, 20]).filter(it => it.contains("clerk"))
+    == ["3: clerk", "14: clerk"]
+}
+
+test "nothing is heard with the sound off" { expect listen(open_game(), [6, 21]).is_empty() }
