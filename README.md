@@ -59,6 +59,15 @@ These are proved too:
   an attempt that's worth more replaces an earlier one, and no other day changes. Finishing a day
   opens the next, and none beyond it (diary.stet).
 
+### What must always hold
+
+- Once a day's last vote is called, that attempt or one at least as good is in the treaty, and is
+  saved or the player is told that it isn't. Which attempt the diary keeps is proved. Saving it at
+  that moment, and the telling, are only tested.
+- Only a better attempt changes a day's part of the treaty. That's proved of the diary, unless the
+  browser loses it.
+- Every old save gives the treaty that it gave before. That's only tested.
+
 ### Where the proofs stop
 
 They stop at the values that the rules return. The page's own part, which is to run the clock, pass
