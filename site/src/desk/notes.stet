@@ -96,7 +96,11 @@ view Name(nation: Nation) {
 view TappedHabits() {
   nation = @tapped else return
 
-  <floating.Panel id="habits" anchor={:element("#name-{nation.name}")}>
+  <floating.Panel
+    id="habits"
+    anchor={:element("#name-{nation.name}")}
+    placement={floating.Placement { side: :right, align: :center }}
+  >
     <p role="tooltip">{habits(nation)}</p>
   </floating.Panel>
 }

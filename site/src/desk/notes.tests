@@ -148,6 +148,9 @@ test "any device gets each nation's own habits, one at a time, until it moves on
 
     wait(1s)
     expect tab.texts(role(:tooltip)) == [habits(delegate.nation)]
+    if device == :finger {
+      expect not tab.bounding_box(role(:tooltip)).overlaps(tab.bounding_box(css(".labels")))
+    }
   }
 
   // Each name is level with its lane of the chart.
