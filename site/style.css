@@ -58,7 +58,7 @@ h2, h3 { font-family: var(--font-heading); }
 .item-number { display: grid; place-items: center; width: 1.35rem; height: 1.35rem; border-radius: 50%; background: var(--tone); color: #fff; font-size: 0.78rem; font-weight: 700; }
 .ridiculous .item-number { border-radius: 3px; }
 
-/* Notices stay until they're dismissed, so they lie over the title and cover no button. */
+/* Notices stay until they're dismissed, so they keep to the top, clear of the big button. */
 .toasts { --toasts-inset: 0 auto auto 0.5rem; width: min(46rem, 100vw - 20rem); }
 .toast { width: auto; padding-block: 0.4rem; color: var(--ink); }
 
