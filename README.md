@@ -21,6 +21,35 @@ habits. P pauses, R restarts, H shows a hint and M turns the sound off. Outside 
 always the big button, so use Enter on the others. On a phone that's held sideways, the button stays
 beside the hall, the notes or the agenda, whichever is scrolled to.
 
+### The plan
+
+- In the briefing or a recess, a mouse click on the chart, Y or "Pencil in" puts a mark at the
+  sketch's beat, or rubs out the one that's there. "Rub out all" clears the day's marks. A tap on
+  the chart only moves the sketch, as do the two arrow buttons. A mark never yawns for you.
+- The plan is your released yawns, and then each mark from the present beat on, in order. A mark
+  that you couldn't use, for want of a yawn or because it directly follows one, is crossed out. Used
+  and missed marks fade. The plan ignores all three kinds.
+- A new mark is refused if the plan has no yawn to spare, or else if it has one in that beat or next
+  to it. Wherever there's room, the purple sketch shows the plan with one more yawn.
+- While the plan has a mark to come, the notes draw its stretches in pencil, "As planned" counts
+  each uncalled vote, and a line gives the whole day's worth. "Arms / needed" is what happens if you
+  don't yawn again.
+- Each day's marks outlast a restart, another day and a reload. If they can't be saved or read, only
+  marks are lost, without a notice.
+
+### The clock
+
+- Back (B) goes to the latest cue before the present beat, or else to beat 0. A cue is two beats
+  before a released yawn or any mark. You get back each yawn made in the beat reached or later, and
+  the votes after it are undone. The minutes offer Back too.
+- Skip (S) goes on to two beats before the plan's next mark, and does nothing if it's already that
+  near. With no mark to come, it goes to the adjournment. Votes on the way are called in silence.
+- Either move leaves the sitting in recess, unless it's adjourned, and neither costs stars.
+- Going back never takes a finished attempt out of the treaty. Reaching the last vote again makes a
+  new attempt.
+
+### The days
+
 The first eight days are written by hand, and bring in two-armed stretchers, seconders, amendments,
 newspapers and a yawn that goes round forever. After those, each day is made up from its number.
 
@@ -61,9 +90,13 @@ These are proved too:
 
 ### What must always hold
 
-- Once a day's last vote is called, that attempt or one at least as good is in the treaty, and is
-  saved or the player is told that it isn't. Which attempt the diary keeps is proved. Saving it at
-  that moment, and the telling, are only tested.
+- If the clerk yawns in just the plan's beats, every vote and the day's worth come out as the notes
+  promised.
+- However the clock is wound, the delegates, the votes and the day's articles are just what the
+  remaining yawns would give in an unbroken sitting.
+- Once a day's last vote is called, even by Skip, that attempt or one at least as good is in the
+  treaty, and is saved or the player is told that it isn't. Which attempt the diary keeps is proved.
+  Saving it at that moment, and the telling, are only tested.
 - Only a better attempt changes a day's part of the treaty. That's proved of the diary, unless the
   browser loses it.
 - Every old save gives the treaty that it gave before. That's only tested.
@@ -129,7 +162,7 @@ No rule rests on a check at run time. Nobody has listened to the sounds.
 - Only a fresh press of Space or Enter works the big button, or a button in the minutes.
 - A yawn is heard in the beat when it starts. The gavel falls at each vote, and when the big button
   begins or resumes a sitting. A motion that passes gets a rising tune if it's useful, and a falling
-  one if it's ridiculous.
+  one if it's ridiculous. An amendment that passes after its item failed gets no tune.
 - A sitting pauses when the window loses the focus, until the player resumes it. A gap between
   frames counts as a quarter of a second at most, so no beat is skipped.
 - Only the beats of the yawns are saved, and the treaty is worked out from those. So a change to a
