@@ -5,6 +5,7 @@ import ./progress
 import ./rules/conference { DayNumber }
 import ./rules/sitting { Sitting }
 import ./sound
+import ./wording
 
 pub type Phase = briefing | running | paused | adjourned
 
@@ -123,7 +124,9 @@ fn make_noises() {
 
   if @called.last() is some(vote) and vote.item.beat == beat {
     sound.gavel()
-    if vote.is_passed { sound.fanfare(vote.item.motion.phrase.worth > 0) }
+    if vote.is_passed and not wording.is_moot(vote, @today) {
+      sound.fanfare(vote.item.motion.phrase.worth > 0)
+    }
   }
 }
 

@@ -27,6 +27,11 @@ pub fn open_game_after(best_yawns: Str) -> BrowserTab {
   tab
 }
 
+// Opens the page on that day, for someone who has sat through the earlier ones without a yawn.
+pub fn open_game_on(number: Int) -> BrowserTab {
+  open_game_after("[{List.filled(number - 1, "[]").join(",")}]")
+}
+
 // This waits out the hush, and leaves the clock in the middle of a beat, well clear of its edges.
 pub fn settle() { wait(750ms) }
 

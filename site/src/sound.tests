@@ -1,5 +1,5 @@
-import test_tabs { BrowserTab }
-import ./playing { begin, open_game, wait_beats }
+import test_tabs { BrowserTab, css }
+import ./playing { begin, open_game, open_game_on, play, wait_beats }
 
 // Notes down each sound by what it's like. Notes that are struck are told apart by their tune.
 shared type Ear { heard: List<Text> = [], last_strike: F64 = 0.0 }
@@ -77,3 +77,24 @@ test "a yawn that the clerk hasn't the breath or the allowance for makes no soun
 }
 
 test "nothing is heard with the sound off" { expect listen(open_game(), [6, 21]).is_empty() }
+
+test "an amendment gets its tune only if its item passed" {
+  set_time_limit(120s)
+
+  // The fourth day has a useful rewording in beat 19, and a ridiculous one in beat 29.
+  cases: List<(Int, List<Int>, Int, Text, Text)> = [
+    (11, [21], 28, "Passed with 5 arms, but item 1 had failed", "gavel"),
+    (4, [15], 19, "Passed with 5 arms, but item 1 had failed", "gavel"),
+    (4, [25], 29, "Passed with 5 arms, but item 1 had failed", "gavel"),
+    (4, [5, 15], 19, "Passed with 3 arms", "gavel, rising"),
+    (4, [5, 25], 29, "Passed with 5 arms", "gavel, falling"),
+  ]
+  (number, yawns, beat, outcome, struck) = each(cases)
+  tab = open_game_on(number)
+  tab.click("Turn the sound on")
+  play(tab, yawns, beat - 1)
+  noted = Speaker.heard.size
+  wait_beats(2)
+  heard = Speaker.heard[noted..].filter(it => it is "gavel" | "rising" | "falling")
+  expect tab.texts(css(".outcome")).last() == outcome and heard.join(", ") == struck
+}

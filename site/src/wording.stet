@@ -49,7 +49,7 @@ pub fn requirement(item: Item) -> Text {
 }
 
 // An amendment can pass when its clause didn't, and then it changes nothing.
-fn is_moot(vote: Vote, today: Sitting) -> Bool {
+pub fn is_moot(vote: Vote, today: Sitting) -> Bool {
   vote.is_passed and not today.articles().any(it => it.subject == vote.item.motion.subject)
 }
 
