@@ -1,0 +1,75 @@
+import ./conference
+
+// That day, played as far as the beat `now` with these yawns, which may include one in that beat.
+fn sitting_at(number: Int, yawns: [Int], now: Int) -> Sitting {
+  var today = Sitting(conference.day(number))
+  for beat in 0..=now {
+    if yawns.has(beat) { _ = today.yawn() }
+    if beat < now { today.advance() }
+  }
+
+  today
+}
+
+fn standings(plan: Plan) -> List<Standing> { plan.marks.map(mark => plan.standing(mark)) }
+
+test "a mark is crossed out if it directly follows a yawn, or if there's no yawn left for it" {
+  early = Plan(sitting_at(8, [4, 20], 20), [4, 21, 45])
+  expect standings(early) == [:used, :crossed_out, :to_come] and early.next_mark() == 45
+  expect early.ending.room.yawns == [4, 20, 45] and early.ending.worth() == 10
+
+  earlier = Plan(sitting_at(8, [4, 19], 19), [4, 21, 45])
+  expect standings(earlier) == [:used, :to_come, :crossed_out] and earlier.ending.worth() == -2
+}
+
+test "a mark is to come until its beat is over, or the clerk yawns in it" {
+  expect Plan(sitting_at(1, [], 6), [6]).next_mark() == 6
+  expect standings(Plan(sitting_at(1, [6], 6), [6])) == [:used]
+  missed = Plan(sitting_at(1, [], 7), [6])
+  expect standings(missed) == [:missed] and missed.next_mark() is none
+  expect missed.refusal(7) is none
+}
+
+test "want of a yawn is the first reason to refuse a mark" {
+  (one, two) = (Plan(sitting_at(1, [], 0), [6]), Plan(sitting_at(1, [], 0), [6, 21]))
+  expect [4, 5, 6, 7, 8].map(beat => one.refusal(beat))
+    == [none, :too_close, :too_close, :too_close, none]
+  expect two.refusal(14) == :no_yawns_left and two.refusal(22) == :no_yawns_left
+}
+
+// The ticket's words, with no sitting played.
+fn planned_beats(released: [Int], marks: [Int], now: Int, allowance: Int) -> List<Int> {
+  var beats: List<Int> = released
+  for mark in marks.sorted() {
+    follows_one = beats.has(mark) or beats.has(mark - 1)
+    if mark >= now and beats.size < allowance and not follows_one { beats.push(mark) }
+  }
+
+  beats
+}
+
+type SomeDay = Int where 1 <= it <= 12
+type EarlyBeat = Int where 0 <= it < 29
+
+test "a plan and its sketch match a plain model" (
+  number: SomeDay,
+  yawns: List<EarlyBeat>,
+  pencilled: List<EarlyBeat>,
+  now: EarlyBeat,
+) {
+  set_time_limit(120s)
+  today = sitting_at(number, yawns.map(it => Int(it)), now)
+  (day, marks) = (today.day, pencilled.map(it => Int(it)))
+  plan = Plan(today, marks)
+  beats = planned_beats(today.room.yawns, marks, now, day.allowance())
+  expect plan.ending == sitting.replay(day, beats)
+  expect plan.next_mark() == beats.get(today.room.yawns.size)
+
+  for beat in -1..=day.length() {
+    has_room = now <= beat < day.length()
+      and beats.size < day.allowance()
+      and beats.all(it => (it - beat).abs() > 1)
+    expect plan.with_yawn_at(beat)?.room.yawns
+      == if has_room { some((beats + [beat]).sorted()) } else { none }
+  }
+}
