@@ -14,6 +14,8 @@
   --ridiculous: #b8323f;
   --memo: #fff0a8;
   --pencil: #6246c8;
+  --graphite: #45474f;
+  --hatching: repeating-linear-gradient(135deg, #45474f99 0 1px, #45474f1a 1px 3px);
   --background: var(--paper);
   --card: var(--paper);
   --popover: var(--paper);
@@ -25,9 +27,10 @@ html, body { background: var(--night); }
 h1, h2, h3, p { margin: 0; }
 h2, h3 { font-family: var(--font-heading); }
 
-/* The width is limited by the window's height too, so that the hall and the notes fit together. */
+/* The width is limited by the window's height too, so that the hall and the notes fit together.
+   Any narrower, and the chair's words would need a strip of their own. */
 .page {
-  max-width: clamp(62rem, 100dvh * 1.62, 100rem);
+  max-width: clamp(65rem, 100dvh * 1.62 - 6.5rem, 100rem);
   margin: 0 auto;
   padding: 0 1rem 1rem;
   background: none;
@@ -38,12 +41,12 @@ h2, h3 { font-family: var(--font-heading); }
 .masthead nav { display: flex; }
 .masthead h1 { color: var(--gold); font: italic 700 1.7rem var(--font-heading); }
 
-:is(.masthead, .controls) .ghost { color: var(--paper); }
-:is(.masthead, .controls) .ghost:hover { background: #ffffff1f; }
+:is(.masthead, .controls, .tools) .ghost { color: var(--paper); }
+:is(.masthead, .controls, .tools) .ghost:hover { background: #ffffff1f; }
 
 .conference {
   display: grid;
-  grid-template: "hall agenda" auto "notes agenda" 1fr "notes controls" auto / minmax(0, 1fr) 21.5rem;
+  grid-template: "hall agenda" auto "notes agenda" 1fr "notes controls" auto "tools controls" auto / minmax(0, 1fr) 21.5rem;
   gap: 0.75rem;
   min-height: min(100dvh - 4.5rem, 66rem);
 }
@@ -68,7 +71,7 @@ h2, h3 { font-family: var(--font-heading); }
   .page { padding: 0 0.5rem 1rem; }
   .masthead h1 { font-size: 1.1rem; }
   .masthead .ghost:not(.icon) { gap: 0.25rem; padding-inline: 0.35rem; }
-  .conference { grid-template: "hall" "notes" "controls" "agenda" / minmax(0, 1fr); gap: 0.5rem; min-height: 0; }
+  .conference { grid-template: "hall" "notes" "tools" "controls" "agenda" / minmax(0, 1fr); gap: 0.5rem; min-height: 0; }
 }
 
 /* On a phone held sideways, the controls stay beside whatever is scrolled to. The hall is as wide as
@@ -78,7 +81,7 @@ h2, h3 { font-family: var(--font-heading); }
   .masthead { padding: 0.2rem 0; }
   .masthead h1 { font-size: 1.1rem; }
   .conference {
-    grid-template: "hall controls" "notes controls" "agenda controls" / minmax(0, calc((100dvh - 8rem) / 0.48)) minmax(11rem, 1fr);
+    grid-template: "hall controls" "notes controls" "tools controls" "agenda controls" / minmax(0, calc((100dvh - 8rem) / 0.48)) minmax(11rem, 1fr);
     gap: 0.5rem;
     min-height: 0;
   }

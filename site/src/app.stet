@@ -5,6 +5,7 @@ import widgets/tooltips
 import ./desk/agenda { Agenda }
 import ./desk/controls { Controls, MuteButton }
 import ./desk/notes { Notes }
+import ./desk/tools { Tools }
 import ./game
 import ./hall/hall { Hall }
 import ./papers/minutes { Minutes }
@@ -31,6 +32,7 @@ view Page() {
     <main class="conference">
       <Hall/>
       <Notes/>
+      <Tools/>
       <Controls/>
       <Agenda/>
     </main>

@@ -1,8 +1,10 @@
 // The state of the day that's being played, and the clock that moves it on.
+import ./marks
 import ./notices
 import ./preferences
 import ./progress
 import ./rules/conference { DayNumber }
+import ./rules/plan { Plan }
 import ./rules/sitting { Sitting }
 import ./sound
 import ./wording
@@ -25,6 +27,9 @@ pub live called = @today.votes()
 
 // How the day will end if the clerk doesn't yawn again.
 pub live course = @today.played_out([])
+
+pub live plan = Plan(@today, marks.of_day(@number, @today.day.length()))
+pub live can_pencil = @phase is :briefing | :paused
 
 // The day that's played is the one that will be saved, and it's adjourned just when it's over.
 tested claim @today.day == conference.day(@number)

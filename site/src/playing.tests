@@ -58,3 +58,33 @@ pub fn read_treaty(tab: BrowserTab) -> List<Text> {
   tab.click("Close")
   articles
 }
+
+// Walks the sketch to each of these beats with the arrow keys, and presses Y there.
+pub fn pencil(tab: BrowserTab, beats: [Int]) {
+  for beat in beats {
+    sketch(tab, beat)
+    tab.press("y")
+  }
+}
+
+pub fn sketch(tab: BrowserTab, beat: Int) {
+  steps = beat - sketch_beat(tab)
+  for _ in 0..steps.abs() {
+    tab.press(if steps > 0 { "right" } else { "left" })
+  }
+}
+
+// Until it's moved, the sketch is in the present beat.
+pub fn sketch_beat(tab: BrowserTab) -> Int {
+  tab.texts(css(".sketch-beat"))[0].to_int() else panic("the sketch has no beat")
+}
+
+// The beats that are written on the marks, or just on those of one kind, such as ".missed".
+pub fn marks_shown(tab: BrowserTab, kind: Str = "") -> Text {
+  tab.texts(css(".own .mark{kind}")).join(" ")
+}
+
+pub fn choose_day(tab: BrowserTab, number: Int) {
+  tab.click("Days")
+  tab.click(css("[aria-label^='Play day {number},']"))
+}

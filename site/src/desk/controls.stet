@@ -5,7 +5,7 @@ import ../game { Phase }
 import ../preferences
 import ./notes
 
-pub type Command = press | pause | start_over | later | earlier | hint | mute
+pub type Command = press | pause | start_over | later | earlier | pencil | hint | mute
 
 pub const commands: List<shortcuts.Command<Command>> = [
   shortcuts.Command { id: Command.press, label: "Begin, yawn or resume", keys: "space" },
@@ -13,6 +13,7 @@ pub const commands: List<shortcuts.Command<Command>> = [
   shortcuts.Command { id: Command.start_over, label: "Restart the day", keys: "r" },
   shortcuts.Command { id: Command.later, label: "Sketch a later yawn", keys: "right" },
   shortcuts.Command { id: Command.earlier, label: "Sketch an earlier yawn", keys: "left" },
+  shortcuts.Command { id: Command.pencil, label: "Pencil in a mark, or rub it out", keys: "y" },
   shortcuts.Command { id: Command.hint, label: "Show or hide the hint", keys: "h" },
   shortcuts.Command { id: Command.mute, label: "Turn the sound off or on", keys: "m" },
 ]
@@ -32,6 +33,7 @@ pub fn run(command: Command) {
     :start_over => game.start_over()
     :later => notes.move_sketch(1)
     :earlier => notes.move_sketch(-1)
+    :pencil => notes.pencil_in()
     :hint => game.toggle_hint()
     :mute => preferences.toggle_sound()
   }

@@ -23,10 +23,17 @@ rect { fill: var(--fill); stroke: var(--edge, none); vector-effect: non-scaling-
 .immunity { --fill: #86bddb; }
 .reading { --fill: #6b5f6338; }
 .sketch { --fill: #6246c830; --edge: var(--pencil); stroke-dasharray: 3 2; }
+.cursor { --fill: #6246c81c; }
 .preempted { opacity: 0.4; }
 .seconder { width: 0.7rem; height: 0.7rem; border: 2px solid var(--useful); border-radius: 50%; }
 .hint { color: #a06d14; font-size: 1.2em; }
 .lane :is(.seconder, .hint) { position: absolute; top: 50%; translate: -50% -50%; }
+
+.mark { position: absolute; inset-block: 12%; border: 1px solid var(--graphite); background: var(--hatching); color: var(--graphite); }
+.mark b { position: absolute; top: 50%; left: 100%; padding-inline: 0.2em; translate: 0 -50%; }
+.mark:is(.used, .missed) { opacity: 0.45; }
+.mark.crossed_out { --graphite: var(--ridiculous); background: linear-gradient(to top right, #0000 42%, var(--graphite) 0 58%, #0000 0), linear-gradient(to top left, #0000 42%, var(--graphite) 0 58%, #0000 0); }
+.mark.crossed_out b { text-decoration: line-through; }
 
 .count { position: absolute; top: 50%; padding: 0.2em 0.4em; border-radius: 1em; translate: -50% -50%; }
 .count.passes { background: var(--tone); color: #fff; }

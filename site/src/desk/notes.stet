@@ -1,8 +1,10 @@
-// The clerk's notes: a chart of who stretches when, with a pencil sketch of one more yawn.
+// The clerk's notes: a chart of who stretches when, with a plan and a sketch of one more yawn.
 import widgets/floating
 import ../game
 import ../hall/costumes { Flag }
+import ../marks
 import ../rules/nations { Delegate, Nation }
+import ../rules/plan { Refusal, Standing }
 import ../rules/votes { Vote }
 import ../wording
 
@@ -10,28 +12,60 @@ import ../wording
 // is sketched there.
 var pointed: Int? = none
 
+// Why a mark couldn't go at the sketch's beat. It's said until the sketch moves or the marks
+// change.
+pub var refused: Refusal? = none
+
 // Keys and fingers leave the sketch where it is, so each recess and each day starts afresh.
 task forget_the_sketch {
   restart on game.phase, game.number
 
   @pointed = none
+  @refused = none
 }
 
 live day = game.today.day
 live now = game.today.room.beat
-live trial_beat = if game.phase == :running { @now } else { max(@now, @pointed else @now) }
+pub live trial_beat = if game.phase == :running { @now } else { max(@now, @pointed else @now) }
 
 // How the day would end with one more yawn, or none if the clerk couldn't yawn then.
 live trial = game.today.with_yawn_at(@trial_beat)
 
 fn percent(beats: F64) -> F64 { 100.0 * beats / F64(@day.length()) }
 
-fn sketch_at(beat: Int) { @pointed = min(beat, @day.length() - 1) }
+fn point(beat: Int?) {
+  before = @trial_beat
+  @pointed = beat
+  if @trial_beat != before { @refused = none }
+}
+
+fn sketch_at(beat: Int) { point(min(beat, @day.length() - 1)) }
 
 pub fn move_sketch(beats: Int) { sketch_at(@trial_beat + beats) }
 
 fn point_at(event: PointerEvent) {
   if (event.x / event.width * F64(@day.length())).floor().to_int() is some(beat) { sketch_at(beat) }
+}
+
+fn press_at(event: PointerEvent) {
+  point_at(event)
+  if event.button == 0 and not event.touch and not event.pen { pencil_in() }
+}
+
+pub fn pencil_in() {
+  if not game.can_pencil { return }
+  if game.plan.marks.has(@trial_beat) {
+    @refused = none
+    marks.rub_out(game.number, @trial_beat)
+  } else {
+    @refused = game.plan.refusal(@trial_beat)
+    if @refused is none { marks.add(game.number, @trial_beat) }
+  }
+}
+
+pub fn rub_out_all() {
+  @refused = none
+  marks.rub_out_all(game.number)
 }
 
 pub view Notes() {
@@ -47,9 +81,9 @@ pub view Notes() {
     </div>
     <div
       class="chart"
-      on.pointerdown={point_at(event)}
+      on.pointerdown={press_at(event)}
       on.pointermove={point_at(event)}
-      on.pointerleave={if not event.touch { @pointed = none }}
+      on.pointerleave={if not event.touch { point(none) }}
     >
       <div class="heading"><VoteColumns/></div>
       <ClerksLane/>
@@ -131,7 +165,11 @@ view ClerksLane() {
       if @trial is not none {
         <Bar class="sketch" from={@trial_beat} to={@trial_beat + 1} thickness={0.7}/>
       }
+      if game.can_pencil {
+        <Bar class="cursor" from={@trial_beat} to={@trial_beat + 1} thickness={1.0}/>
+      }
     </svg>
+    for beat in game.plan.marks { <Mark beat={beat} standing={game.plan.standing(beat)}/> }
     if game.shows_hint {
       for beat in @day.solution {
         <span
@@ -145,6 +183,25 @@ view ClerksLane() {
       }
     }
   </div>
+}
+
+table remark(standing: Standing) -> Str {
+  :to_come     => "to come"
+  :crossed_out => "crossed out"
+  :used        => "used"
+  :missed      => "missed"
+}
+
+view Mark(beat: Int, standing: Standing) {
+  <span
+    class="mark {standing.name}"
+    style.left="{percent(F64(beat))}%"
+    style.width="{percent(1.0)}%"
+    role="img"
+    aria-label="Mark in beat {beat}, {remark(standing)}"
+  >
+    <b>"{beat}"</b>
+  </span>
 }
 
 view Lane(delegate: Delegate) {

@@ -1,0 +1,54 @@
+// The buttons under the notes, which pencil in a plan.
+import icons { Icon }
+import ../game
+import ../rules/plan { Refusal }
+import ./controls
+import ./notes
+
+table excuse(refusal: Refusal) -> Str {
+  :no_yawns_left => "No yawns left to pencil in."
+  :too_close     => "Too close to another yawn."
+}
+
+pub view Tools() {
+  <section class="tools" aria-label="Your plan">
+    <div class="pencil">
+      <Nudge beats={-1} label="Sketch a beat earlier"><Icon name={icons.chevron_left}/></Nudge>
+      <span class="sketch-beat" role="img" aria-label="The sketch is in beat {notes.trial_beat}">
+        "{notes.trial_beat}"
+      </span>
+      <Nudge beats={1} label="Sketch a beat later"><Icon name={icons.chevron_right}/></Nudge>
+      <button
+        class="small ghost"
+        disabled={not game.can_pencil}
+        aria-pressed={game.can_pencil and game.plan.marks.has(notes.trial_beat)}
+        on.click={notes.pencil_in()}
+        on.keydown={controls.ignore_held_press(event)}
+      >
+        <Icon name={icons.pencil}/>"Pencil in"
+      </button>
+      <button
+        class="small ghost"
+        disabled={not game.can_pencil or game.plan.marks.is_empty()}
+        on.click={notes.rub_out_all()}
+      >
+        <Icon name={icons.eraser}/>"Rub out all"
+      </button>
+    </div>
+    <p class="remarks" role="status">
+      if notes.refused is some(refusal) { <span class="refusal">{excuse(refusal)}</span> }
+    </p>
+  </section>
+}
+
+view Nudge(beats: Int, label: Str, children: view()) {
+  <button
+    class="small ghost icon"
+    aria-label={label}
+    data-tip={label}
+    disabled={not game.can_pencil}
+    on.click={notes.move_sketch(beats)}
+  >
+    children()
+  </button>
+}
