@@ -15,7 +15,6 @@
   --memo: #fff0a8;
   --pencil: #6246c8;
   --graphite: #45474f;
-  --hatching: repeating-linear-gradient(135deg, #45474f99 0 1px, #45474f1a 1px 3px);
   --background: var(--paper);
   --card: var(--paper);
   --popover: var(--paper);

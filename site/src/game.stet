@@ -29,6 +29,7 @@ pub live called = @today.votes()
 pub live course = @today.played_out([])
 
 pub live plan = Plan(@today, marks.of_day(@number, @today.day.length()))
+pub live has_mark_to_come = @plan.next_mark() is not none
 pub live can_pencil = @phase is :briefing | :paused
 
 // The day that's played is the one that will be saved, and it's adjourned just when it's over.

@@ -88,3 +88,8 @@ pub fn choose_day(tab: BrowserTab, number: Int) {
   tab.click("Days")
   tab.click(css("[aria-label^='Play day {number},']"))
 }
+
+// A row of the notes' counts: "expected", "as-planned" or "sketched".
+pub fn counts(tab: BrowserTab, row: Str) -> Text { tab.texts(css(".{row} .count")).join(" ") }
+
+pub fn plan_worth(tab: BrowserTab) -> Text? { tab.texts(css(".plan-worth")).first() }

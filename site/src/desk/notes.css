@@ -1,20 +1,25 @@
 .notes { grid-area: notes; display: grid; grid-template: 1fr auto / 7.2rem 1fr; padding: 0.6rem 0.9rem 0.5rem; font-size: 0.78rem; line-height: 1; }
 
+/* The counts take the same room in two rows or three, so that nothing moves under a finger. */
+.notes { --tallies: 3.6rem; --tally-rows: 2; }
+.notes.has-plan { --tally-rows: 3; }
+
 /* The two columns line up because their rows stretch in the same way. */
 .labels, .chart { position: relative; display: flex; flex-direction: column; min-width: 0; white-space: nowrap; }
 .labels > * { display: flex; align-items: center; justify-content: start; gap: 0.4rem; }
 .heading { flex: 0 0 1.4rem; }
 .lane { position: relative; flex: 1 0 auto; height: 1rem; }
 .lane:nth-child(even) { background: #8a6d2f12; }
-.tally { position: relative; flex: 0 0 1.4rem; font-weight: 700; }
+.tally { position: relative; flex: 0 0 calc(var(--tallies) / var(--tally-rows)); font-weight: 700; }
 .own { font-weight: 700; }
+.as-planned { color: var(--graphite); font-style: italic; }
 .sketched { color: var(--pencil); }
 .chart { touch-action: pan-y pinch-zoom; }
 .chart svg { position: absolute; width: 100%; height: 100%; }
 
-.vote { position: absolute; top: 0.7rem; bottom: 2.8rem; background: color-mix(in srgb, var(--tone) 24%, transparent); }
+.vote { position: absolute; top: 0.7rem; bottom: var(--tallies); background: color-mix(in srgb, var(--tone) 24%, transparent); }
 .vote .item-number { position: absolute; left: 50%; translate: -50% -50%; }
-.playhead { position: absolute; top: 1.4rem; bottom: 2.8rem; border-right: 2px solid var(--ink); background: #fbf3df70; }
+.playhead { position: absolute; top: 1.4rem; bottom: var(--tallies); border-right: 2px solid var(--ink); background: #fbf3df70; }
 
 rect { fill: var(--fill); stroke: var(--edge, none); vector-effect: non-scaling-stroke; }
 .yawn { --fill: var(--ink); }
@@ -22,6 +27,7 @@ rect { fill: var(--fill); stroke: var(--edge, none); vector-effect: non-scaling-
 .stretch { --fill: var(--gold); --edge: #a06d14; }
 .immunity { --fill: #86bddb; }
 .reading { --fill: #6b5f6338; }
+.planned { --fill: #45474f59; --edge: var(--graphite); }
 .sketch { --fill: #6246c830; --edge: var(--pencil); stroke-dasharray: 3 2; }
 .cursor { --fill: #6246c81c; }
 .preempted { opacity: 0.4; }
@@ -29,7 +35,7 @@ rect { fill: var(--fill); stroke: var(--edge, none); vector-effect: non-scaling-
 .hint { color: #a06d14; font-size: 1.2em; }
 .lane :is(.seconder, .hint) { position: absolute; top: 50%; translate: -50% -50%; }
 
-.mark { position: absolute; inset-block: 12%; border: 1px solid var(--graphite); background: var(--hatching); color: var(--graphite); }
+.mark { position: absolute; inset-block: 12%; border: 1px solid var(--graphite); background: #45474f59; color: var(--graphite); }
 .mark b { position: absolute; top: 50%; left: 100%; padding-inline: 0.2em; translate: 0 -50%; }
 .mark:is(.used, .missed) { opacity: 0.45; }
 .mark.crossed_out { --graphite: var(--ridiculous); background: linear-gradient(to top right, #0000 42%, var(--graphite) 0 58%, #0000 0), linear-gradient(to top left, #0000 42%, var(--graphite) 0 58%, #0000 0); }
@@ -49,7 +55,7 @@ rect { fill: var(--fill); stroke: var(--edge, none); vector-effect: non-scaling-
 [role="tooltip"] { max-width: min(18rem, 100vw - 7.5rem); }
 
 @media (max-width: 40rem) {
-  .notes { grid-template-columns: 5.4rem 1fr; padding: 0.4rem; font-size: 0.64rem; }
+  .notes { --tallies: 2.8rem; grid-template-columns: 5.4rem 1fr; padding: 0.4rem; font-size: 0.64rem; }
   .lane { height: 0.85rem; }
   .labels > * { gap: 0.2rem; }
   .eyebrow { letter-spacing: 0; }

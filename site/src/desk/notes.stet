@@ -5,6 +5,8 @@ import ../hall/costumes { Flag }
 import ../marks
 import ../rules/nations { Delegate, Nation }
 import ../rules/plan { Refusal, Standing }
+import ../rules/room { Bout }
+import ../rules/sitting { Sitting }
 import ../rules/votes { Vote }
 import ../wording
 
@@ -28,8 +30,8 @@ live day = game.today.day
 live now = game.today.room.beat
 pub live trial_beat = if game.phase == :running { @now } else { max(@now, @pointed else @now) }
 
-// How the day would end with one more yawn, or none if the clerk couldn't yawn then.
-live trial = game.today.with_yawn_at(@trial_beat)
+// How the plan would end with one more yawn, or none if it has no room for one then.
+live trial = game.plan.with_yawn_at(@trial_beat)
 
 fn percent(beats: F64) -> F64 { 100.0 * beats / F64(@day.length()) }
 
@@ -69,12 +71,17 @@ pub fn rub_out_all() {
 }
 
 pub view Notes() {
-  <section class="notes sheet-of-paper" aria-label="Your notes">
+  <section
+    class="notes sheet-of-paper"
+    class.has-plan={game.has_mark_to_come}
+    aria-label="Your notes"
+  >
     <div class="labels">
       <h2 class="eyebrow heading">"Your notes"</h2>
       <div class="lane own">"You"</div>
       for delegate in @day.delegates { <Name nation={delegate.nation}/> }
       <div class="tally">"Arms / needed"</div>
+      if game.has_mark_to_come { <div class="tally as-planned">"As planned"</div> }
       <div class="tally sketched">
         if @trial_beat == @now { "If you yawn now" } else { "If you yawn there" }
       </div>
@@ -89,6 +96,11 @@ pub view Notes() {
       <ClerksLane/>
       for delegate in @day.delegates { <Lane delegate={delegate}/> }
       <div class="tally expected"><Tallies votes={game.course.votes()}/></div>
+      if game.has_mark_to_come {
+        <div class="tally as-planned">
+          <Tallies votes={game.plan.ending.votes()[game.called.size..]}/>
+        </div>
+      }
       <div class="tally sketched">
         if @trial is some(trial) { <Tallies votes={trial.votes()[game.called.size..]}/> }
       </div>
@@ -204,10 +216,19 @@ view Mark(beat: Int, standing: Standing) {
   </span>
 }
 
+fn bouts_of(nation: Nation, ending: Sitting) -> List<Bout> {
+  ending.room.bouts.filter(bout => bout.nation == nation)
+}
+
+fn has_stretch(bouts: [Bout], bout: Bout) -> Bool { bouts.any(it => it.starts == bout.starts) }
+
+// The plan is drawn over what's expected, and the sketch over the plan. Each adds the stretches
+// that are new, and fades those that it would prevent.
 view Lane(delegate: Delegate) {
   live nation = delegate.nation
-  live expected = game.course.room.bouts.filter(bout => bout.nation == @nation)
-  live sketched = (@trial else game.course).room.bouts.filter(bout => bout.nation == @nation)
+  live expected = bouts_of(@nation, game.course)
+  live planned = bouts_of(@nation, game.plan.ending)
+  live sketched = bouts_of(@nation, @trial else game.plan.ending)
   live thickness = 0.4 * F64(@nation.arms)
 
   <div class="lane" data-nation={@nation.name}>
@@ -216,14 +237,20 @@ view Lane(delegate: Delegate) {
         <Bar class="reading" from={span.from} to={span.to} thickness={0.9}/>
       }
       for bout in @expected key bout.caught {
-        <g class.preempted={not @sketched.any(it => it.starts == bout.starts)}>
+        <g class.preempted={not has_stretch(@planned, bout) or not has_stretch(@sketched, bout)}>
           <Bar class="delay" from={bout.caught} to={bout.starts} thickness={0.08}/>
           <Bar class="immunity" from={bout.ends} to={bout.recovers} thickness={0.22}/>
           <Bar class="stretch" from={bout.starts} to={bout.ends} thickness={@thickness}/>
         </g>
       }
+      for bout in @planned key bout.caught {
+        if has_stretch(@expected, bout) { continue }
+        <g class.preempted={not has_stretch(@sketched, bout)}>
+          <Bar class="planned" from={bout.starts} to={bout.ends} thickness={@thickness}/>
+        </g>
+      }
       for bout in @sketched key bout.caught {
-        if @expected.any(it => it.starts == bout.starts) { continue }
+        if has_stretch(@planned, bout) { continue }
         <Bar class="sketch" from={bout.starts} to={bout.ends} thickness={@thickness}/>
       }
     </svg>
@@ -252,6 +279,7 @@ view Legend() {
     <span><i class="delay"></i>"Caught it"</span>
     <span><i class="stretch"></i>"Arm up (thick for two)"</span>
     <span><i class="immunity"></i>"Immune"</span>
+    <span><i class="planned"></i>"Planned"</span>
     <span><i class="sketch"></i>"If you yawn"</span>
     if @day.delegates.any(it => it.newspaper is not none) {
       <span><i class="reading"></i>"Reading"</span>

@@ -1,5 +1,8 @@
 import test_tabs { BrowserTab, css, role, wait }
-import ../playing { open_game, open_game_after, open_phone, play, wait_beats }
+import ../playing {
+  choose_day, counts, marks_shown, open_game, open_game_after, open_game_on, open_phone, pencil,
+  plan_worth, play, sketch, wait_beats,
+}
 import ../rules/conference
 import ../rules/sitting
 
@@ -208,4 +211,55 @@ test "a finger drags the sketch along, and a mouse takes it away when it leaves"
   tab.point_at(css(".vote.ridiculous"), 5.0, 5.0)
   tab.hover("Hint")
   expect bar(tab, ".own .sketch") == "0 for 1"
+}
+
+test "the notes count a plan's votes and total its worth, and sketch one more yawn on top of it" {
+  tab = open_game()
+  expect not tab.is_visible("As planned") and plan_worth(tab) is none
+  pencil(tab, [6])
+  expect tab.is_visible("As planned") and counts(tab, "as-planned") == "3/2 0/2 0/3"
+  expect plan_worth(tab) == "The plan is worth +3 of 5"
+  expect bar(tab, "[data-nation=san_siesta] .planned") == "11 for 5"
+  for beat in [5, 6, 7] {
+    sketch(tab, beat)
+    expect tab.count(css(".chart .sketch")) == 0 and counts(tab, "sketched") == ""
+  }
+
+  sketch(tab, 14)
+  expect counts(tab, "sketched") == "3/2 1/2 0/3"
+    and bar(tab, "[data-nation] .sketch") == "16 for 3"
+  pencil(tab, [21])
+  expect counts(tab, "as-planned") == "3/2 0/2 3/3" and counts(tab, "expected") == "0/2 0/2 0/3"
+  expect plan_worth(tab) == "The plan is worth +5 of 5"
+  sketch(tab, 14)
+  expect tab.count(css(".chart .sketch")) == 0 and tab.count(css(".chart .planned")) == 8
+}
+
+test "as a plan is followed, its stretches are inked in, and the row keeps the uncalled votes" {
+  tab = open_game()
+  pencil(tab, [6, 21])
+  play(tab, [6], 21)
+  expect marks_shown(tab, kind: ".used") == "6" and marks_shown(tab, kind: ".to_come") == "21"
+  expect counts(tab, "as-planned") == "3/3" and counts(tab, "expected") == "3/2 0/2 0/3"
+  expect plan_worth(tab) == "The plan is worth +5 of 5"
+  expect bar(tab, "[data-nation=kipland] .stretch") == "8 for 3"
+  expect bar(tab, "[data-nation=kipland] .planned") == "23 for 3"
+
+  if each(true, false) { tab.click("Yawn") } else { wait_beats(1) }
+  expect not tab.is_visible("As planned") and plan_worth(tab) is none
+  expect tab.count(css(".chart .planned")) == 0
+}
+
+test "a plan fades the stretches that it would prevent, and so does a sketch the plan's" {
+  tab = open_game_on(6)
+  pencil(tab, [24])
+  play(tab, [4], 8)
+  expect bar(tab, "[data-nation=lower_duvet] .preempted:nth-child(3) .stretch") == "33 for 3"
+
+  choose_day(tab, 1)
+  pencil(tab, [6])
+  expect tab.count(css(".preempted")) == 0
+  sketch(tab, 4)
+  expect tab.count(css(".preempted .planned")) == 4
+  expect bar(tab, "[data-nation=kipland] .sketch") == "6 for 3"
 }

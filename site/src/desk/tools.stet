@@ -2,6 +2,7 @@
 import icons { Icon }
 import ../game
 import ../rules/plan { Refusal }
+import ../wording
 import ./controls
 import ./notes
 
@@ -11,6 +12,8 @@ table excuse(refusal: Refusal) -> Str {
 }
 
 pub view Tools() {
+  live best = game.today.day.best_worth()
+
   <section class="tools" aria-label="Your plan">
     <div class="pencil">
       <Nudge beats={-1} label="Sketch a beat earlier"><Icon name={icons.chevron_left}/></Nudge>
@@ -36,6 +39,9 @@ pub view Tools() {
       </button>
     </div>
     <p class="remarks" role="status">
+      if game.has_mark_to_come {
+        <b class="plan-worth">"The plan is worth {wording.signed(game.plan.ending.worth())} of {@best}"</b>
+      }
       if notes.refused is some(refusal) { <span class="refusal">{excuse(refusal)}</span> }
     </p>
   </section>

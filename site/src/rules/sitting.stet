@@ -231,12 +231,6 @@ pub fn Sitting.played_out(take self, yawns: [Int]) -> Sitting {
   self
 }
 
-// How the sitting would end after one more yawn, or none if the clerk couldn't yawn at that beat.
-pub fn Sitting.with_yawn_at(self, beat: Int) -> Sitting? {
-  ending = @played_out([beat])
-  if ending.yawns_left() < @yawns_left() { ending } else { none }
-}
-
 pub fn replay(day: Day, yawns: [Int]) -> Sitting {
   claim terminates
   claim result.day == day and result.room.beat == max(0, adjournment(day))
