@@ -1,6 +1,9 @@
 // What the clerk means to do: the yawns that are released, and then each pencil mark to come.
 import ./sitting { Sitting }
 
+// Back and Skip stop this many beats before a yawn or a mark, so that there's time to get ready.
+const run_up = 2
+
 pub type Standing = to_come | crossed_out | used | missed
 
 pub type Refusal = no_yawns_left | too_close
@@ -35,4 +38,16 @@ pub fn Plan.with_yawn_at(self, beat: Int) -> Sitting? {
   if beat < @today.room.beat or beat >= @today.day.length() { return none }
   if @refusal(beat) is not none { return none }
   @today.played_out(@marks + [beat])
+}
+
+// The beat that Back goes to.
+pub fn Plan.last_cue(self) -> Int {
+  cues = (@today.room.yawns + @marks).map(beat => beat - run_up)
+  cues.filter(cue => 0 <= cue < @today.room.beat).max() else 0
+}
+
+// The beat that Skip goes to, or none if there's nothing to skip.
+pub fn Plan.next_stop(self) -> Int? {
+  stop = if @next_mark() is some(mark) { mark - run_up } else { @today.day.length() }
+  if stop > @today.room.beat { stop } else { none }
 }

@@ -73,3 +73,35 @@ test "a plan and its sketch match a plain model" (
       == if has_room { some((beats + [beat]).sorted()) } else { none }
   }
 }
+
+test "Back goes to the latest cue, whether that's a yawn's or any kind of mark's" {
+  marks: List<Int> = [4, 21, 45]
+  expect Plan(sitting_at(8, [4, 22], 22), marks).last_cue() == 20
+  expect Plan(sitting_at(8, [4, 20], 20), marks).last_cue() == 19
+  expect Plan(sitting_at(8, [4, 19], 19), marks).last_cue() == 17
+  expect Plan(sitting_at(8, [4, 19], 44), marks).last_cue() == 43
+  expect Plan(sitting_at(8, [], 19), marks).last_cue() == 2
+  expect Plan(sitting_at(8, [], 2), marks).last_cue() == 0
+  expect Plan(sitting_at(1, [1], 12), []).last_cue() == 0
+}
+
+test "Skip stops short of the next mark that can be used, or else goes to the adjournment" {
+  marks: List<Int> = [4, 21, 45]
+  expect [0, 1, 2, 3, 4, 5].map(now => Plan(sitting_at(8, [], now), marks).next_stop())
+    == [2, 2, none, none, none, 19]
+  expect Plan(sitting_at(8, [4, 20], 20), marks).next_stop() == 43
+  expect Plan(sitting_at(8, [4, 19, 21], 21), marks).next_stop() == 57
+  expect Plan(sitting_at(8, [], 57), marks).next_stop() is none
+}
+
+test "a sitting that's wound back is the very one that stood at that beat" (
+  number: SomeDay,
+  tried: List<EarlyBeat>,
+) {
+  set_time_limit(120s)
+  yawns = tried.map(it => Int(it))
+  over = sitting.replay(conference.day(number), yawns)
+  for beat in 0..=over.room.beat {
+    expect over.wound_back(beat) == sitting_at(number, yawns.filter(it => it < beat), beat)
+  }
+}

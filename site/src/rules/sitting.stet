@@ -231,6 +231,19 @@ pub fn Sitting.played_out(take self, yawns: [Int]) -> Sitting {
   self
 }
 
+// The sitting as it stood when that beat began. The clerk gets back each yawn from then on.
+pub fn Sitting.wound_back(self, beat: Int) -> Sitting {
+  require 0 <= beat <= @room.beat
+
+  var again = Sitting(@day)
+  while again.room.beat < beat {
+    if @room.yawns.has(again.room.beat) { _ = again.yawn() }
+    again.advance()
+  }
+
+  again
+}
+
 pub fn replay(day: Day, yawns: [Int]) -> Sitting {
   claim terminates
   claim result.day == day and result.room.beat == max(0, adjournment(day))
