@@ -89,6 +89,24 @@ pub fn open_day(chosen: DayNumber) {
   @fraction = 0.0
 }
 
+// In the briefing there's no sitting to go back in.
+pub fn go_back() {
+  if @phase == :briefing { return }
+  @today = @today.wound_back(@plan.last_cue())
+  call_a_recess()
+}
+
+pub fn skip() {
+  stop = @plan.next_stop() else return
+  call_a_recess()
+  while @today.room.beat < stop { advance() }
+}
+
+fn call_a_recess() {
+  @phase = :paused
+  @fraction = 0.0
+}
+
 task keep_time {
   run while @phase == :running and not hush.running
 
@@ -105,6 +123,12 @@ task keep_time {
 
 fn end_beat() {
   @fraction -= 1.0
+  advance()
+  make_noises()
+}
+
+// Both the clock and Skip go through here, so neither can pass the last vote without saving.
+fn advance() {
   was_decided = @today.is_decided()
   @today.advance()
   if @today.is_decided() and not was_decided {
@@ -112,7 +136,6 @@ fn end_beat() {
     notices.warn_if_unsaved(@number)
   }
 
-  make_noises()
   if @today.is_over() {
     // Storage may have changed since the last vote, and the minutes say how it stands now.
     progress.record(@number, @today.room.yawns)

@@ -1,5 +1,5 @@
 import test_tabs { BrowserTab, css }
-import ./playing { begin, open_game, open_game_on, play, wait_beats }
+import ./playing { begin, open_game, open_game_on, pencil, play, wait_beats }
 
 // Notes down each sound by what it's like. Notes that are struck are told apart by their tune.
 shared type Ear { heard: List<Text> = [], last_strike: F64 = 0.0 }
@@ -97,4 +97,17 @@ test "an amendment gets its tune only if its item passed" {
   wait_beats(2)
   heard = Speaker.heard[noted..].filter(it => it is "gavel" | "rising" | "falling")
   expect tab.texts(css(".outcome")).last() == outcome and heard.join(", ") == struck
+}
+
+test "nothing is heard on the way when the clock is wound on or back" {
+  tab = open_with_sound()
+  if each(true, false) { pencil(tab, [21]) }
+  play(tab, [], 6)
+  tab.click("Yawn")
+  tab.click("Skip")
+  wait_beats(2)
+  expect tab.texts(css(".agenda .passed .motion")) == ["The war shall be called off"]
+  tab.press("b")
+  wait_beats(2)
+  expect tab.is_visible("Resume") and Speaker.heard == ["gavel", "clerk"]
 }

@@ -5,12 +5,14 @@ import ../game { Phase }
 import ../preferences
 import ./notes
 
-pub type Command = press | pause | start_over | later | earlier | pencil | hint | mute
+pub type Command = press | pause | start_over | back | skip | later | earlier | pencil | hint | mute
 
 pub const commands: List<shortcuts.Command<Command>> = [
   shortcuts.Command { id: Command.press, label: "Begin, yawn or resume", keys: "space" },
   shortcuts.Command { id: Command.pause, label: "Pause", keys: "p" },
   shortcuts.Command { id: Command.start_over, label: "Restart the day", keys: "r" },
+  shortcuts.Command { id: Command.back, label: "Go back to the last cue", keys: "b" },
+  shortcuts.Command { id: Command.skip, label: "Skip to the next mark", keys: "s" },
   shortcuts.Command { id: Command.later, label: "Sketch a later yawn", keys: "right" },
   shortcuts.Command { id: Command.earlier, label: "Sketch an earlier yawn", keys: "left" },
   shortcuts.Command { id: Command.pencil, label: "Pencil in a mark, or rub it out", keys: "y" },
@@ -31,6 +33,8 @@ pub fn run(command: Command) {
     :press => game.press_the_button()
     :pause => game.toggle_pause()
     :start_over => game.start_over()
+    :back => game.go_back()
+    :skip => game.skip()
     :later => notes.move_sketch(1)
     :earlier => notes.move_sketch(-1)
     :pencil => notes.pencil_in()

@@ -18,9 +18,10 @@ var pointed: Int? = none
 // change.
 pub var refused: Refusal? = none
 
-// Keys and fingers leave the sketch where it is, so each recess and each day starts afresh.
+// Keys and fingers leave the sketch where it is, so each recess, each day and each move of the
+// clock starts afresh.
 task forget_the_sketch {
-  restart on game.phase, game.number
+  restart on game.phase, game.number, @now
 
   @pointed = none
   @refused = none

@@ -1,5 +1,6 @@
 .tools { grid-area: tools; display: grid; grid-template: "pencil remarks clock" / auto 1fr auto; align-items: center; gap: 0 0.5rem; font-size: 0.85rem; }
 .pencil { grid-area: pencil; display: flex; align-items: center; }
+.clock { grid-area: clock; display: flex; }
 .remarks { grid-area: remarks; display: flex; justify-content: center; gap: 0.8em; white-space: nowrap; }
 
 button { touch-action: manipulation; }

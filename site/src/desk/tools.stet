@@ -1,4 +1,4 @@
-// The buttons under the notes, which pencil in a plan.
+// The buttons under the notes, which pencil in a plan and wind the clock.
 import icons { Icon }
 import ../game
 import ../rules/plan { Refusal }
@@ -44,6 +44,14 @@ pub view Tools() {
       }
       if notes.refused is some(refusal) { <span class="refusal">{excuse(refusal)}</span> }
     </p>
+    <div class="clock" on.keydown={controls.ignore_held_press(event)}>
+      <button class="small ghost" disabled={game.phase == :briefing} on.click={game.go_back()}>
+        <Icon name={icons.skip_back}/>"Back"
+      </button>
+      <button class="small ghost" disabled={game.phase == :adjourned} on.click={game.skip()}>
+        <Icon name={icons.skip_forward}/>"Skip"
+      </button>
+    </div>
   </section>
 }
 

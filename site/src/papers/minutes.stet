@@ -1,5 +1,6 @@
 // The minutes, which say what came of the day that has just been adjourned.
 import widgets/dialog
+import widgets/shortcuts
 import ../desk/controls
 import ../game
 import ../progress
@@ -15,8 +16,12 @@ table verdict(stars: Int) -> Str {
   else => "Best not mentioned at home"
 }
 
+// The page's keys don't reach into a dialog, and this is the one that works in the minutes too.
+const keys = controls.commands.filter(it => it.id == :back)
+
 pub view Minutes() {
   var is_open = true
+  var listener = shortcuts.Listener()
   live best = game.today.day.best_worth()
   live earned = diary.stars(game.today.worth(), @best)
   live is_perfect = @earned == 3
@@ -25,7 +30,12 @@ pub view Minutes() {
   <dialog.Dialog
     aria-label="The minutes"
     on.close={@is_open = false}
-    on.keydown={controls.ignore_held_press(event)}
+    on.keydown={
+      controls.ignore_held_press(event)
+      if @listener.press(event, keys) is some(command) and not event.repeat {
+        controls.run(command)
+      }
+    }
   >
     <div class="minutes">
       <p class="eyebrow">"Day {game.number} is adjourned"</p>
@@ -41,6 +51,7 @@ pub view Minutes() {
       }
       <footer>
         <button on.click={papers.open(:treaty)}>"Read the treaty"</button>
+        <button on.click={game.go_back()}>"Back"</button>
         <button
           class.primary={not @is_perfect}
           autofocus={not @is_perfect}

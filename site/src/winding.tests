@@ -1,0 +1,168 @@
+import test_tabs { BrowserTab, css, role }
+import ./playing {
+  begin, counts, marks_shown, open_game, open_game_on, pencil, plan_worth, play, read_treaty,
+  settle, sketch, sketch_beat, wait_beats,
+}
+
+with test_tabs
+
+fn is_in_recess(tab: BrowserTab, beat: Int) -> Bool {
+  tab.is_visible("A short recess. Nobody move.") and sketch_beat(tab) == beat
+}
+
+// Starts the clock, and yawns when it comes to that beat.
+fn yawn_in(tab: BrowserTab, beat: Int) {
+  beats = beat - sketch_beat(tab)
+  tab.click(css(".the-button"))
+  settle()
+  wait_beats(beats)
+  tab.click("Yawn")
+}
+
+test "the plenary is won by skipping from mark to mark, and going back over a fumble" {
+  tab = open_game_on(8)
+  pencil(tab, [4, 21, 45])
+  expect counts(tab, "as-planned") == "6/5 4/3 1/2 3/3 3/3 0/3 3/3 3/3"
+  expect plan_worth(tab) == "The plan is worth +16 of 16"
+  for _ in 0..2 {
+    tab.click("Skip")
+    expect is_in_recess(tab, 2)
+  }
+
+  yawn_in(tab, 4)
+  tab.click("Skip")
+  expect is_in_recess(tab, 19)
+  expect tab.texts(css(".outcome")) == ["Passed with 6 arms", "Passed with 4 arms"]
+  yawn_in(tab, 22)
+  expect plan_worth(tab) == "The plan is worth +10 of 16"
+  tab.click("Back")
+  expect is_in_recess(tab, 20) and tab.is_visible("2 yawns left")
+  expect plan_worth(tab) == "The plan is worth +16 of 16"
+
+  yawn_in(tab, 21)
+  tab.press("s")
+  expect is_in_recess(tab, 43)
+  yawn_in(tab, 45)
+  tab.press("s")
+  expect tab.count(css(".earned")) == 3 and tab.is_visible("Worth +16 of a possible 16")
+  tab.reload()
+  expect read_treaty(tab) == [
+    "All future disputes shall be settled in open court, with no armies present.",
+    "Schools shall be built before palaces.",
+    "Junior clerks shall be allowed to go home, on full pay.",
+  ]
+}
+
+test "a mark that an early yawn has crossed out is good again after going back" {
+  tab = open_game_on(8)
+  pencil(tab, [4, 21, 45])
+  play(tab, [4], 20)
+  tab.click("Yawn")
+  expect marks_shown(tab, kind: ".crossed_out") == "21"
+  expect tab.is_visible(role(:img, "Mark in beat 21, crossed out"))
+  expect plan_worth(tab) == "The plan is worth +10 of 16"
+  tab.click("Back")
+  expect is_in_recess(tab, 19) and marks_shown(tab, kind: ".to_come") == "21 45"
+  yawn_in(tab, 19)
+  expect marks_shown(tab, kind: ".crossed_out") == "45"
+  expect plan_worth(tab) == "The plan is worth −2 of 16"
+  tab.click("Back")
+  expect is_in_recess(tab, 17)
+}
+
+test "going back from the minutes leaves the finished attempt in the treaty" {
+  won: List<Text> = [
+    "Grain shall be shared in a famine.",
+    "Lighthouses shall be kept lit.",
+    "Letters shall be delivered unopened.",
+  ]
+  tab = open_game_on(2)
+  play(tab, [4, 20], 39)
+  expect tab.is_visible("Worth +7 of a possible 7")
+  if each(true, false) { tab.click(css(".minutes button", text: "Back")) } else { tab.press("b") }
+  expect is_in_recess(tab, 18) and tab.is_visible("1 yawn left")
+  expect tab.count(css(".outcome")) == 2 and tab.texts(css(".agenda .score")) == ["+5 of 7"]
+  expect read_treaty(tab) == won
+  yawn_in(tab, 26)
+  tab.click("Skip")
+  expect tab.texts(css(".minutes .total"))
+    == ["Worth +5 of a possible 7", "The treaty keeps your better attempt, worth +7."]
+}
+
+test "reaching the last vote again with a better attempt puts that one in the treaty" {
+  tab = open_game()
+  play(tab, [6, 14], 15)
+  tab.press("s")
+  expect tab.stored(:local, "diary") == `{"best_yawns":[[6,14]]}`
+  tab.press("b")
+  yawn_in(tab, 21)
+  wait_beats(5)
+  expect tab.stored(:local, "diary") == `{"best_yawns":[[6,21]]}`
+}
+
+test "Back goes to a missed mark's cue, and to beat 0 when there's no cue" {
+  tab = open_game()
+  play(tab, [1], 12)
+  tab.press("b")
+  expect is_in_recess(tab, 0) and tab.is_visible("2 yawns left") and tab.count(css(".outcome")) == 0
+  pencil(tab, [6])
+  tab.click("Resume")
+  settle()
+  wait_beats(12)
+  expect tab.texts(css(".outcome")) == ["Failed with 0 of 2 arms"]
+  expect marks_shown(tab, kind: ".missed") == "6" and not tab.is_visible("As planned")
+  tab.click("Back")
+  expect is_in_recess(tab, 4) and plan_worth(tab) == "The plan is worth +3 of 5"
+  sketch(tab, 9)
+  tab.click("Back")
+  expect is_in_recess(tab, 0)
+}
+
+test "Back gives back a yawn that's made in beat 0, and does nothing in the briefing" {
+  tab = open_game()
+  tab.press("b")
+  expect tab.is_visible("Begin the sitting") and tab.is_disabled("Back")
+  tab.press("space")
+  tab.press("space")
+  expect tab.is_visible("1 yawn left")
+  tab.press("b")
+  wait_beats(2)
+  expect is_in_recess(tab, 0) and tab.is_visible("2 yawns left")
+}
+
+test "a Skip that's too near the mark neither begins a sitting nor stops one" {
+  tab = open_game()
+  pencil(tab, [2])
+  tab.press("s")
+  begin(tab)
+  tab.press("s")
+  wait_beats(2)
+  expect tab.is_visible("Yawn") and sketch_beat(tab) == 2
+}
+
+test "a held key winds the clock once" {
+  key = each("b", "enter")
+  tab = open_game()
+  play(tab, [6, 21], 23)
+  tab.focus("Back")
+  tab.key_down(key)
+  tab.key_repeat(key)
+  tab.key_up(key)
+  expect is_in_recess(tab, 19)
+}
+
+test "a last vote that's skipped to or past is in the treaty, and saved or said not to be" {
+  // The first day's last vote is in beat 26, which is where Skip stops for a mark in beat 28.
+  (has_mark, is_full) = (each(true, false), each(true, false))
+  tab = open_game()
+  if has_mark { pencil(tab, [28]) }
+  tab.set_storage_full(is_full)
+  play(tab, [6], 7)
+  tab.click("Skip")
+  expect tab.is_visible("Day 1 is adjourned") == not has_mark
+  expect tab.screen().contains("couldn't be saved") == is_full
+  tab.press("b")
+  expect is_in_recess(tab, 4)
+  expect read_treaty(tab) == ["The war shall be called off."]
+  expect tab.stored(:local, "diary") == if is_full { none } else { some(`{"best_yawns":[[6]]}`) }
+}
