@@ -73,6 +73,12 @@ h2, h3 { font-family: var(--font-heading); }
   .conference { grid-template: "hall" "notes" "tools" "controls" "agenda" / minmax(0, 1fr); gap: 0.5rem; min-height: 0; }
 }
 
+/* On a short phone, the plan's buttons give way, so that the big one stays on the first screen. */
+@media (max-width: 56rem) and (32rem < height < 49.5rem) {
+  .conference { grid-template-areas: "hall" "notes" "." "." "tools" "." "agenda"; grid-template-rows: none; }
+  .conference .controls { display: contents; }
+}
+
 /* On a phone held sideways, the controls stay beside whatever is scrolled to. The hall is as wide as
    the window's height allows, once the masthead and the chair's words have had theirs. */
 @media (orientation: landscape) and (height <= 32rem) {

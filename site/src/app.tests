@@ -1,5 +1,8 @@
 import test_tabs { BrowserTab, css }
-import ./playing { begin, open_game, open_game_after, open_phone, play, settle, wait_beats }
+import ./playing {
+  begin, marks_shown, open_game, open_game_after, open_game_on, open_phone, plan_worth, play,
+  settle, sketch_beat, wait_beats,
+}
 
 with test_tabs
 
@@ -119,6 +122,71 @@ test "on any phone held sideways, the button is in view with the hall, and with 
     expect not tab.overflows_horizontally(css("html, .controls"))
     expect tab.bounding_box(css(".agenda")).height > tab.bounding_box(css(".agenda ol")).height
   }
+}
+
+// Gives the plenary three marks, and has a fourth refused.
+fn fill_the_notes(tab: BrowserTab) {
+  tab.store(:local, "marks", `{"by_day":[[8,[4,21,45]]]}`)
+  tab.press("y")
+  expect plan_worth(tab) is not none and tab.is_visible("No yawns left to pencil in.")
+}
+
+test "the plenary with three marks fits a laptop, and nothing moves as they're made" {
+  set_time_limit(120s)
+  tab = open_game_on(8)
+  tab.resize(1280, 800)
+  parts = css(".hall, .notes, .chart, .chart .lane, .tools button, .controls")
+  before = tab.bounding_boxes(parts)
+  fill_the_notes(tab)
+  expect tab.bounding_boxes(parts) == before
+  expect is_in_window(tab, ".page", 1280, 800)
+  expect tab.bounding_boxes(css(".labels .tally")).map(it => it.y)
+    == tab.bounding_boxes(css(".chart .tally")).map(it => it.y)
+}
+
+fn open_plenary_on_phone(width: Int, height: Int) -> BrowserTab {
+  tab = open_phone(width, height)
+  tab.store(:local, "diary", `{"best_yawns":[[],[],[],[],[],[],[]]}`)
+  tab.reload()
+  tab
+}
+
+test "with a plan, a phone has the hall and the button on its first screen, and the tools near the notes" {
+  set_time_limit(120s)
+  tab = open_plenary_on_phone(390, 800)
+  fill_the_notes(tab)
+  for (width, height) in [
+    (360, 740), (360, 800), (390, 690), (390, 800), (430, 800), (667, 375), (844, 390),
+  ] {
+    tab.resize(width, height)
+    expect is_in_window(tab, ".hall", width, height)
+    expect is_in_window(tab, ".the-button", width, height)
+    expect not tab.overflows_horizontally(css("html, .tools"))
+
+    // At most the big button and its count of yawns come between them.
+    (notes, tools) = (tab.bounding_box(css(".notes")), tab.bounding_box(css(".tools")))
+    expect 0.0 <= tools.y - notes.y - notes.height < if 400 < height < 800 { 120.0 } else { 10.0 }
+    expect not tab.bounding_box(css(".remarks")).overlaps(tab.bounding_box(css(".pencil")))
+  }
+}
+
+test "the plenary's plan can be pencilled in by taps alone, upright or sideways" {
+  set_time_limit(120s)
+  (width, height) = each((390, 800), (844, 390))
+  tab = open_plenary_on_phone(width, height)
+  for (beat, column) in [(4, 1), (21, 3), (45, 6)] {
+    before = marks_shown(tab)
+    tab.tap(css(".vote .item-number", text: "{column}"))
+    expect marks_shown(tab) == before
+    steps = beat - sketch_beat(tab)
+    for _ in 0..steps.abs() {
+      tab.tap(if steps > 0 { "Sketch a beat later" } else { "Sketch a beat earlier" })
+    }
+
+    tab.tap("Pencil in")
+  }
+
+  expect marks_shown(tab) == "4 21 45" and plan_worth(tab) == "The plan is worth +16 of 16"
 }
 
 test "no run of random clicks and keys breaks the page" {

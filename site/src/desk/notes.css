@@ -1,7 +1,7 @@
 .notes { grid-area: notes; display: grid; grid-template: 1fr auto / 7.2rem 1fr; padding: 0.6rem 0.9rem 0.5rem; font-size: 0.78rem; line-height: 1; }
 
 /* The counts take the same room in two rows or three, so that nothing moves under a finger. */
-.notes { --tallies: 3.6rem; --tally-rows: 2; }
+.notes { --tallies: 3.375rem; --tally-rows: 2; }
 .notes.has-plan { --tally-rows: 3; }
 
 /* The two columns line up because their rows stretch in the same way. */
@@ -29,7 +29,7 @@ rect { fill: var(--fill); stroke: var(--edge, none); vector-effect: non-scaling-
 .reading { --fill: #6b5f6338; }
 .planned { --fill: #45474f59; --edge: var(--graphite); }
 .sketch { --fill: #6246c830; --edge: var(--pencil); stroke-dasharray: 3 2; }
-.cursor { --fill: #6246c81c; }
+.cursor { --fill: none; --edge: var(--ink); stroke-dasharray: 1 2; }
 .preempted { opacity: 0.4; }
 .seconder { width: 0.7rem; height: 0.7rem; border: 2px solid var(--useful); border-radius: 50%; }
 .hint { color: #a06d14; font-size: 1.2em; }
@@ -37,7 +37,8 @@ rect { fill: var(--fill); stroke: var(--edge, none); vector-effect: non-scaling-
 
 .mark { position: absolute; inset-block: 12%; border: 1px solid var(--graphite); background: #45474f59; color: var(--graphite); }
 .mark b { position: absolute; top: 50%; left: 100%; padding-inline: 0.2em; translate: 0 -50%; }
-.mark:is(.used, .missed) { opacity: 0.45; }
+.mark.crowded b { right: 100%; left: auto; }
+.mark:is(.used, .missed) { opacity: 0.6; }
 .mark.crossed_out { --graphite: var(--ridiculous); background: linear-gradient(to top right, #0000 42%, var(--graphite) 0 58%, #0000 0), linear-gradient(to top left, #0000 42%, var(--graphite) 0 58%, #0000 0); }
 .mark.crossed_out b { text-decoration: line-through; }
 
@@ -55,7 +56,7 @@ rect { fill: var(--fill); stroke: var(--edge, none); vector-effect: non-scaling-
 [role="tooltip"] { max-width: min(18rem, 100vw - 7.5rem); }
 
 @media (max-width: 40rem) {
-  .notes { --tallies: 2.8rem; grid-template-columns: 5.4rem 1fr; padding: 0.4rem; font-size: 0.64rem; }
+  .notes { --tallies: 2.8125rem; grid-template-columns: 5.4rem 1fr; padding: 0.4rem; font-size: 0.64rem; }
   .lane { height: 0.85rem; }
   .labels > * { gap: 0.2rem; }
   .eyebrow { letter-spacing: 0; }

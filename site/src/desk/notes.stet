@@ -177,8 +177,7 @@ view ClerksLane() {
       }
       if @trial is not none {
         <Bar class="sketch" from={@trial_beat} to={@trial_beat + 1} thickness={0.7}/>
-      }
-      if game.can_pencil {
+      } else if game.can_pencil {
         <Bar class="cursor" from={@trial_beat} to={@trial_beat + 1} thickness={1.0}/>
       }
     </svg>
@@ -205,9 +204,13 @@ table remark(standing: Standing) -> Str {
   :missed      => "missed"
 }
 
+// A mark's beat is written after it, or before it if the next mark or the day's end is in the way.
 view Mark(beat: Int, standing: Standing) {
+  live next = game.plan.marks.first_where(mark => mark > beat) else @day.length()
+
   <span
     class="mark {standing.name}"
+    class.crowded={@next - beat <= 3}
     style.left="{percent(F64(beat))}%"
     style.width="{percent(1.0)}%"
     role="img"

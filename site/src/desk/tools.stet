@@ -28,14 +28,14 @@ pub view Tools() {
         on.click={notes.pencil_in()}
         on.keydown={controls.ignore_held_press(event)}
       >
-        <Icon name={icons.pencil}/>"Pencil in"
+        <span class="picture"><Icon name={icons.pencil}/></span>"Pencil in"
       </button>
       <button
         class="small ghost"
         disabled={not game.can_pencil or game.plan.marks.is_empty()}
         on.click={notes.rub_out_all()}
       >
-        <Icon name={icons.eraser}/>"Rub out all"
+        <span class="picture"><Icon name={icons.eraser}/></span>"Rub out all"
       </button>
     </div>
     <p class="remarks" role="status">
@@ -46,10 +46,10 @@ pub view Tools() {
     </p>
     <div class="clock" on.keydown={controls.ignore_held_press(event)}>
       <button class="small ghost" disabled={game.phase == :briefing} on.click={game.go_back()}>
-        <Icon name={icons.skip_back}/>"Back"
+        <span class="picture"><Icon name={icons.skip_back}/></span>"Back"
       </button>
       <button class="small ghost" disabled={game.phase == :adjourned} on.click={game.skip()}>
-        <Icon name={icons.skip_forward}/>"Skip"
+        <span class="picture"><Icon name={icons.skip_forward}/></span>"Skip"
       </button>
     </div>
   </section>
