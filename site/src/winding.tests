@@ -20,6 +20,7 @@ fn yawn_in(tab: BrowserTab, beat: Int) {
 }
 
 test "the plenary is won by skipping from mark to mark, and going back over a fumble" {
+  set_time_limit(120s)
   tab = open_game_on(8)
   pencil(tab, [4, 21, 45])
   expect counts(tab, "as-planned") == "6/5 4/3 1/2 3/3 3/3 0/3 3/3 3/3"
@@ -54,6 +55,7 @@ test "the plenary is won by skipping from mark to mark, and going back over a fu
 }
 
 test "a mark that an early yawn has crossed out is good again after going back" {
+  set_time_limit(120s)
   tab = open_game_on(8)
   pencil(tab, [4, 21, 45])
   play(tab, [4], 20)

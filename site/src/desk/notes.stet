@@ -50,9 +50,12 @@ fn point_at(event: PointerEvent) {
   if (event.x / event.width * F64(@day.length())).floor().to_int() is some(beat) { sketch_at(beat) }
 }
 
+// Not every browser's click says whether it came from a finger, but the press before it does.
+var is_mouse_press = false
+
 fn press_at(event: PointerEvent) {
+  @is_mouse_press = not event.touch and not event.pen
   point_at(event)
-  if event.button == 0 and not event.touch and not event.pen { pencil_in() }
 }
 
 pub fn pencil_in() {
@@ -90,6 +93,7 @@ pub view Notes() {
     <div
       class="chart"
       on.pointerdown={press_at(event)}
+      on.click={if @is_mouse_press { pencil_in() }}
       on.pointermove={point_at(event)}
       on.pointerleave={if not event.touch { point(none) }}
     >

@@ -3,7 +3,6 @@ import icons { Icon }
 import ../game
 import ../rules/plan { Refusal }
 import ../wording
-import ./controls
 import ./notes
 
 table excuse(refusal: Refusal) -> Str {
@@ -26,7 +25,6 @@ pub view Tools() {
         disabled={not game.can_pencil}
         aria-pressed={game.can_pencil and game.plan.marks.has(notes.trial_beat)}
         on.click={notes.pencil_in()}
-        on.keydown={controls.ignore_held_press(event)}
       >
         <span class="picture"><Icon name={icons.pencil}/></span>"Pencil in"
       </button>
@@ -40,11 +38,13 @@ pub view Tools() {
     </div>
     <p class="remarks" role="status">
       if game.has_mark_to_come {
-        <b class="plan-worth">"The plan is worth {wording.signed(game.plan.ending.worth())} of {@best}"</b>
+        <b class="plan-worth">
+          "The plan is worth {wording.signed(game.plan.ending.worth())} of {@best}"
+        </b>
       }
       if notes.refused is some(refusal) { <span class="refusal">{excuse(refusal)}</span> }
     </p>
-    <div class="clock" on.keydown={controls.ignore_held_press(event)}>
+    <div class="clock">
       <button class="small ghost" disabled={game.phase == :briefing} on.click={game.go_back()}>
         <span class="picture"><Icon name={icons.skip_back}/></span>"Back"
       </button>

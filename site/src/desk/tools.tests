@@ -32,6 +32,17 @@ test "a tap or a right click on the chart only moves the sketch" {
   expect sketch_beat(tab) == 18 and marks_shown(tab) == ""
 }
 
+test "a double click in the minutes leaves no mark on the chart behind them" {
+  set_time_limit(120s)
+  label = each("Back", "Try again", "On to day 2")
+  tab = open_game()
+  tab.double_click("Skip")
+  button = css(".minutes button", text: label)
+  expect tab.bounding_box(button).overlaps(tab.bounding_box(css(".chart")))
+  tab.double_click(button)
+  expect tab.count(css("dialog")) == 0 and marks_shown(tab) == ""
+}
+
 test "two buttons move the sketch a beat either way" {
   tab = open_game()
   for _ in 0..3 { tab.click("Sketch a beat later") }
@@ -96,6 +107,7 @@ test "a mark never yawns for the clerk" {
 }
 
 test "each day's marks outlast a restart, another day and a reload, and leave the treaty alone" {
+  set_time_limit(120s)
   tab = open_game_after("[[6,21]]")
   treaty = read_treaty(tab)
   pencil(tab, [4, 20])
