@@ -145,3 +145,12 @@ test "a key that works a button acts once for each press, into the minutes and o
   keep_holding(tab, key)
   expect tab.is_visible("Yawn") and tab.is_visible("2 yawns left")
 }
+
+test "the handbook explains the plan and the clock, and lists their keys" {
+  tab = open_game()
+  tab.click("How to play")
+  expect tab.texts(css(".handbook p > b")) == ["Pencil in a plan.", "Wind the clock."]
+  for label in ["Pencil in a mark", "Go back to the last cue", "Skip to the next mark"] {
+    expect tab.has_text(css(".handbook .shortcuts"), label)
+  }
+}

@@ -34,6 +34,25 @@ pub view Handbook() {
       "arrow keys to try a later beat."
     </p>
     <p>
+      <b>"Pencil in a plan. "</b>
+      "In the briefing or a recess, click the chart, press Y or use “Pencil in” to mark the sketch's "
+      "beat, and do it again to rub the mark out. A tap only moves the sketch, and the arrows under "
+      "the notes move it a beat at a time. Each day keeps its marks until you rub them out."
+    </p>
+    <p>
+      "Your plan is the yawns you've released, and then the marks to come. The notes draw it in gray "
+      "and count it under “As planned”, and the sketch adds one more yawn if there's room. A mark "
+      "never yawns for you. It fades once it's used or missed, and is crossed out if it directly "
+      "follows a yawn, or you'd have none left for it."
+    </p>
+    <p>
+      <b>"Wind the clock. "</b>
+      "Back returns to two beats before a yawn or a mark, gives back your yawns from then on, and "
+      "undoes the later votes. Skip goes on to two beats before the plan's next mark, or to the "
+      "adjournment if there's none. Neither costs stars, and going back never takes a finished "
+      "attempt out of your treaty."
+    </p>
+    <p>
       "A treaty is worth what its final words are. An amendment that says “instead” replaces its "
       "clause's words and worth, and any other adds to them. If you're stuck, Hint marks when the "
       "senior clerk would yawn."
