@@ -92,6 +92,7 @@ pub view Notes() {
     </div>
     <div
       class="chart"
+      role="presentation"
       on.pointerdown={press_at(event)}
       on.click={if @is_mouse_press { pencil_in() }}
       on.pointermove={point_at(event)}
