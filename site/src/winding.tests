@@ -1,8 +1,14 @@
+import json
+import random
 import test_tabs { BrowserTab, css, role }
 import ./playing {
   begin, counts, marks_shown, open_game, open_game_on, pencil, plan_worth, play, read_treaty,
   settle, sketch, sketch_beat, wait_beats,
 }
+import ./rules/conference
+import ./rules/diary
+import ./rules/sitting
+import ./wording
 
 with test_tabs
 
@@ -167,4 +173,95 @@ test "a last vote that's skipped to or past is in the treaty, and saved or said 
   expect is_in_recess(tab, 4)
   expect read_treaty(tab) == ["The war shall be called off."]
   expect tab.stored(:local, "diary") == if is_full { none } else { some(`{"best_yawns":[[6]]}`) }
+}
+
+type Move = mark_ahead | run | yawn | back | skip
+
+// The ticket's words, on bare numbers. The page is in recess between moves.
+data Model { now: Int = 0, yawns: List<Int> = [], marks: List<Int> = [], best: Int? = none }
+
+fn Model.plan(self, allowance: Int) -> List<Int> {
+  var beats = copy @yawns
+  for mark in @marks.sorted() {
+    is_clear = not beats.has(mark) and not beats.has(mark - 1)
+    if mark >= @now and beats.size < allowance and is_clear { beats.push(mark) }
+  }
+
+  beats
+}
+
+fn Model.make(edit self, move: Move, beats: Int, day: sitting.Day, tab: BrowserTab) {
+  plan = @plan(day.allowance())
+  match move {
+    :mark_ahead => {
+      beat = min(@now + beats, day.length() - 1)
+      pencil(tab, [beat])
+      sketch(tab, @now)
+      if @marks.has(beat) {
+        @marks.retain(it => it != beat)
+      } else if plan.size < day.allowance() and plan.all(it => (it - beat).abs() > 1) {
+        @marks.push(beat)
+      }
+    }
+    :run => {
+      tab.press("space")
+      settle()
+      wait_beats(beats)
+      tab.press("p")
+      @now = min(@now + beats, day.length())
+    }
+    :yawn => {
+      for key in ["space", "space", "p"] { tab.press(key) }
+      if @yawns.size < day.allowance() and @yawns.all(it => it + 1 < @now) { @yawns.push(@now) }
+    }
+    :back => {
+      tab.press("b")
+      @now = max(0, (@yawns + @marks).map(it => it - 2).filter(it => it < @now).max() else 0)
+      @yawns.retain(it => it < @now)
+    }
+    :skip => {
+      tab.press("s")
+      @now = max(@now, plan.get(@yawns.size).map(it => it - 2) else day.length())
+    }
+  }
+}
+
+test "after any run of moves, the page shows an unbroken sitting, and the treaty has the best" {
+  set_time_limit(120s)
+  (number, seed) = (each(1, 4, 6), each(1, 2))
+  day = conference.day(number)
+  tab = open_game_on(number)
+  tab.press("space")
+  tab.press("p")
+  var model = Model {}, rng = random.new(10 * number + seed)
+  for _ in 0..40 {
+    move = if model.now == day.length() { Move.back } else { Move.all[rng.below(Move.all.size)] }
+    model.make(move, rng.below(7), day, tab)
+
+    unbroken = sitting.replay(day, model.yawns)
+    called = unbroken.votes().filter(it => it.item.beat <= model.now)
+    nations = day.delegates.map(it => it.nation)
+    stretching = nations.filter(it => unbroken.room.is_stretching(it, model.now))
+    expect sketch_beat(tab) == model.now
+    expect marks_shown(tab) == model.marks.sorted().map(it => "{it}").join(" ")
+    expect tab.texts(css(".place-card.stretching")) == stretching.map(it => copy it.title)
+    expect tab.texts(css(".outcome")) == called.map(it => wording.outcome(it, unbroken))
+
+    planned = sitting.replay(day, model.plan(day.allowance()))
+    if planned.room.yawns == model.yawns {
+      expect plan_worth(tab) is none and counts(tab, "as-planned") == ""
+    } else {
+      expect plan_worth(tab)
+        == "The plan is worth {wording.signed(planned.worth())} of {day.best_worth()}"
+      expect counts(tab, "as-planned")
+        == planned.votes()[called.size..].map(it => "{it.arms}/{it.item.needs}").join(" ")
+    }
+
+    if called.size == day.agenda.size {
+      model.best = max(unbroken.worth(), model.best else unbroken.worth())
+    }
+
+    saved = json.decode<diary.Diary>(tab.stored(:local, "diary") else "")
+    expect saved.best_yawns.get(number - 1).map(it => sitting.replay(day, it).worth()) == model.best
+  }
 }
