@@ -165,15 +165,26 @@ pub fn Room.mood(self, nation: Nation) -> Mood {
   if @beat < bout.starts { :drowsy } else if @beat < bout.ends { :stretching } else { :immune }
 }
 
-// Who stretches when depends on nothing but the delegates and the clerk's yawns.
+// The clerk yawned in the same beats in both, of those that are over in `one`.
+pub spec fn has_same_past(one: Room, other: Room) -> Bool {
+  one.delegates == other.delegates
+    and one.beat <= other.beat
+    and every beat in 0..one.beat { one.yawns.has(beat) == other.yawns.has(beat) }
+}
+
+// Who stretches when depends on nothing but the delegates and the clerk's earlier yawns.
 pub proof fn same_yawns_raise_same_arms(one: Room, other: Room) {
-  require one.delegates == other.delegates and one.yawns == other.yawns and one.beat <= other.beat
+  require has_same_past(one, other)
   claim every nation: Nation {
     every beat: Int {
       if beat <= one.beat or one.beat == other.beat {
         has_arms_up(one.bouts, nation, beat) == has_arms_up(other.bouts, nation, beat)
       }
     }
+  }
+
+  claim if one.beat == other.beat {
+    every nation: Nation { one.mood(nation) == other.mood(nation) }
   }
 
   same_catches_before(one, other, one.beat)
@@ -188,7 +199,7 @@ spec fn has_catches_of(one: Room, other: Room, until: Int) -> Bool {
 
 // By induction on the beats, since who catches a yawn in one depends only on those before it.
 proof fn same_catches_before(one: Room, other: Room, until: Int) {
-  require one.delegates == other.delegates and one.yawns == other.yawns and one.beat <= other.beat
+  require has_same_past(one, other)
   require 0 <= until <= one.beat
   claim has_catches_of(one, other, until) and has_catches_of(other, one, until)
 

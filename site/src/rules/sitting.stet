@@ -184,7 +184,7 @@ pub fn Sitting.articles(self) -> List<Article> {
 
 pub fn Sitting.worth(self) -> Int { treaty.worth(@articles()) }
 
-spec fn has_a_yawn_ready(played: Sitting, beat: Int) -> Bool {
+pub spec fn has_a_yawn_ready(played: Sitting, beat: Int) -> Bool {
   beat < adjournment(played.day)
     and played.room.yawns.count(it => it < beat) < played.day.solution.size
     and played.room.yawns.all(it => it != beat - 1)
@@ -234,13 +234,29 @@ pub fn Sitting.played_out(take self, yawns: [Int]) -> Sitting {
 // The sitting as it stood when that beat began. The clerk gets back each yawn from then on.
 pub fn Sitting.wound_back(self, beat: Int) -> Sitting {
   require 0 <= beat <= @room.beat
+  claim result.day == @day and result.room.beat == beat
+  claim result.room.yawns == @room.yawns.filter(it => it < beat)
+
+  // Going back never changes a vote that it doesn't undo.
+  claim result.votes() == @votes().filter(vote => vote.item.beat <= beat)
 
   var again = Sitting(@day)
   while again.room.beat < beat {
+    invariant again.day == @day and again.room.beat <= beat
+    invariant again.room.yawns.size <= @room.yawns.size
+      and again.room.yawns == @room.yawns[..again.room.yawns.size]
+    invariant every yawn in again.room.yawns { yawn < again.room.beat }
+    invariant every yawn in @room.yawns[again.room.yawns.size..] { yawn >= again.room.beat }
+
     if @room.yawns.has(again.room.beat) { _ = again.yawn() }
     again.advance()
   }
 
+  spec kept = again.room.yawns.size
+  proof filter_all(@room.yawns[..kept], it => it < beat)
+  proof filter_none(@room.yawns[kept..], it => it < beat)
+  proof filter_join(@room.yawns[..kept], @room.yawns[kept..], it => it < beat)
+  proof only_the_yawns_matter(again, self)
   again
 }
 
@@ -265,5 +281,54 @@ pub proof fn a_save_gives_its_treaty(played: Sitting) {
     played.called(),
     item => votes.carries(played.room, item),
     item => votes.carries(again.room, item),
+  )
+}
+
+// It doesn't matter how a sitting got to where it is. So one that's been wound back and on has the
+// same delegates, votes and articles as an unbroken one with its yawns.
+pub proof fn only_the_yawns_matter(one: Sitting, other: Sitting) {
+  require one.day == other.day and room.has_same_past(one.room, other.room)
+  claim one.votes() == other.votes().filter(vote => vote.item.beat <= one.room.beat)
+  claim if one.room.beat == other.room.beat {
+    one.articles() == other.articles()
+      and every nation: Nation { one.room.mood(nation) == other.room.mood(nation) }
+  }
+
+  room.same_yawns_raise_same_arms(one.room, other.room)
+  same_votes_so_far(one.room, other.room, one.day.agenda)
+  filter_same(
+    one.called(),
+    item => votes.carries(one.room, item),
+    item => votes.carries(other.room, item),
+  )
+}
+
+// By induction on the agenda.
+proof fn same_votes_so_far(one: Room, other: Room, agenda: [Item]) {
+  require room.has_same_past(one, other)
+  claim agenda.filter(item => item.beat <= one.beat).map(item => votes.call(one, item))
+    == agenda
+      .filter(item => item.beat <= other.beat)
+      .map(item => votes.call(other, item))
+      .filter(vote => vote.item.beat <= one.beat)
+
+  last = agenda.last() else return
+  same_votes_so_far(one, other, agenda[..agenda.size - 1])
+  room.same_yawns_raise_same_arms(one, other)
+  if last.beat <= one.beat { same_arms_make_same_vote(one, other, last) }
+}
+
+proof fn same_arms_make_same_vote(one: Room, other: Room, item: Item) {
+  require one.delegates == other.delegates
+  require every nation: Nation {
+    one.is_stretching(nation, item.beat) == other.is_stretching(nation, item.beat)
+  }
+
+  claim votes.call(one, item) == votes.call(other, item)
+
+  filter_same(
+    one.delegates,
+    it => one.is_stretching(it.nation, item.beat),
+    it => other.is_stretching(it.nation, item.beat),
   )
 }
