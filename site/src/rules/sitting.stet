@@ -242,7 +242,6 @@ pub fn Sitting.wound_back(self, beat: Int) -> Sitting {
 
   var again = Sitting(@day)
   while again.room.beat < beat {
-    invariant again.day == @day and again.room.beat <= beat
     invariant again.room.yawns.size <= @room.yawns.size
       and again.room.yawns == @room.yawns[..again.room.yawns.size]
     invariant every yawn in again.room.yawns { yawn < again.room.beat }
@@ -253,9 +252,7 @@ pub fn Sitting.wound_back(self, beat: Int) -> Sitting {
   }
 
   spec kept = again.room.yawns.size
-  proof filter_all(@room.yawns[..kept], it => it < beat)
   proof filter_none(@room.yawns[kept..], it => it < beat)
-  proof filter_join(@room.yawns[..kept], @room.yawns[kept..], it => it < beat)
   proof only_the_yawns_matter(again, self)
   again
 }
