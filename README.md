@@ -82,6 +82,13 @@ These are proved too:
   adjournment, and no nation has two seats (conference.stet).
 - The clerk can yawn just when the day isn't over, there's a yawn left, and there was none in this
   beat or the one before. A sitting moves on a beat at a time until it's over (sitting.stet).
+- The plan has the released yawns, and then just the marks that the clerk would have a yawn ready
+  for. A mark that's ahead is crossed out just when it isn't one of those. There's room for another
+  just when the plan has a yawn to spare, and none in that beat or next to it. The sketch then adds
+  that yawn, and pushes no other out (plan.stet).
+- Back stops at the latest cue, or at beat 0. It keeps just the earlier yawns, and changes no vote
+  that it doesn't undo. Skip stops two beats before the plan's next yawn, or at the adjournment, and
+  does nothing just when it's that near or the day is over (plan.stet and sitting.stet).
 - From a day's last vote on, replaying its yawns gives the articles that the clerk saw passed
   (sitting.stet), and the diary replays each saved day with its own yawns (diary.stet).
 - Whatever the diary held, it keeps a finished day's attempt or one that's at least as good. Only
@@ -91,9 +98,11 @@ These are proved too:
 ### What must always hold
 
 - If the clerk yawns in just the plan's beats, every vote and the day's worth come out as the notes
-  promised.
+  promised. That's proved of the plan (`a_plan_comes_true`). Showing it in the notes is only tested.
 - However the clock is wound, the delegates, the votes and the day's articles are just what the
-  remaining yawns would give in an unbroken sitting.
+  remaining yawns would give in an unbroken sitting. It's proved that any two sittings of a day, at
+  the same beat and with the same yawns, have the same moods, votes and articles
+  (`only_the_yawns_matter`). Whom each yawn was caught from, and the drawing, are only tested.
 - Once a day's last vote is called, even by Skip, that attempt or one at least as good is in the
   treaty, and is saved or the player is told that it isn't. Which attempt the diary keeps is proved.
   Saving it at that moment, and the telling, are only tested.
@@ -104,9 +113,9 @@ These are proved too:
 ### Where the proofs stop
 
 They stop at the values that the rules return. The page's own part, which is to run the clock, pass
-on the button, save the yawns and draw the result, is only tested. They take the nations' table and
-each day's contents as given. They're about calls that return: a replay is proved to end, but it
-isn't proved that it, or making up a day, never panics.
+on the buttons, save the yawns and the marks and draw the result, is only tested. They take the
+nations' table and each day's contents as given. They're about calls that return: a replay is proved
+to end, but it isn't proved that it, winding back or making up a day never panics.
 
 These are only tested:
 
@@ -123,7 +132,11 @@ These are only tested:
   compared with the rules in every beat.
 - The clock: each pace, the hush, the pause when the window loses the focus, and a long gap between
   frames. The three `tested claim`s in game.stet are checked after each event of a page test.
-- Which sound plays in which beat, through the first day, and that none does with the sound off.
+- Pencilling by mouse, key or button, which reason a refusal gives, and which marks fade. Random
+  runs of marks, yawns, Back and Skip compare the page and the diary with a plain model.
+- Keeping the marks: for each day, in two tabs, and with storage that's full or unreadable.
+- Which sound plays in which beat, through the first day and for amendments, and that none does with
+  the sound off, or during Back or Skip.
 - The controls, the sketch and the habits by mouse, keys or finger, and the fit on a phone that's
   held upright or sideways.
 - Saving: that it happens at the last vote, storage that's full, erased or unreadable, two tabs at
@@ -165,15 +178,24 @@ No rule rests on a check at run time. Nobody has listened to the sounds.
   one if it's ridiculous. An amendment that passes after its item failed gets no tune.
 - A sitting pauses when the window loses the focus, until the player resumes it. A gap between
   frames counts as a quarter of a second at most, so no beat is skipped.
-- Only the beats of the yawns are saved, and the treaty is worked out from those. So a change to a
-  day, a nation or the generator would change the treaties that people have saved.
+- Of an attempt, only the beats of the yawns are saved, and the treaty is worked out from those. So
+  a change to a day, a nation or the generator would change the treaties that people have saved.
+- Back does nothing in the briefing. B works in the minutes too. A Skip that does nothing doesn't
+  stop a running clock either. After a move, the sketch starts again from the present beat.
+- The sketch never goes behind the present beat, so a click there pencils in the present one. To rub
+  out a faded mark, go back to it or rub out all, which also needs the clock to be stopped.
+- A pen's tap on the chart counts as a finger's. A refusal is shown under the notes until the sketch
+  moves or a mark is made or rubbed out. Marks that can't be saved last until the page is closed.
+- On an upright phone that's under 792 pixels high, the plan's buttons come below the big one.
 
 ## The code
 
 In site/src, game.stet has the state and the clock. hall/ is the picture, desk/ has the agenda, the
-notes and the controls, and papers/ has the dialogs.
+notes, the tools under them and the controls, and papers/ has the dialogs.
 
 The page uses Stet's look, icons, dialog, tabs, toasts, tooltips, floating, shortcuts, data_table
 and diff_view. The notes aren't a data_table, since they're a chart on a time axis, with nothing to
 sort. A tapped nation's habits aren't a popover from menus, since they're only a tooltip's words,
-and shouldn't take the focus from a sitting.
+and shouldn't take the focus from a sitting. A refused mark isn't a toast, since it's about where
+the sketch is now, and has to go when that moves. Back isn't extra/undo, since it goes to a cue and
+not to an earlier state, and is worked out from the yawns.
