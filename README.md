@@ -48,6 +48,16 @@ beside the hall, the notes or the agenda, whichever is scrolled to.
 - Going back never takes a finished attempt out of the treaty. Reaching the last vote again makes a
   new attempt.
 
+### The treaty
+
+- The treaty says each thing once. An article stands under the earliest day whose kept attempt has
+  it, and a note after its period gives the later ones: "(Reaffirmed on day 12.)", "(Reaffirmed on
+  days 20, 24 and 27.)", or from four days up, "(Reaffirmed on 4 later days.)"
+- Two articles are the same when they read the same, with their own days' amendments. So a clause
+  that comes back with other amendments, or without the ones it had, is an article of its own.
+- A day that only reaffirms has no chapter, but its nations sign. The line under the seal counts the
+  numbered articles, and a clause earns its points on each day that it passes.
+
 ### The days
 
 The first eight days are written by hand, and bring in two-armed stretchers, seconders, amendments,
@@ -108,7 +118,11 @@ These are proved too:
   Saving it at that moment, and the telling, are only tested.
 - Only a better attempt changes a day's part of the treaty. That's proved of the diary, unless the
   browser loses it.
-- Every old save gives the treaty that it gave before. That's only tested.
+- Every old save gives each day the articles that it gave before, though the treaty now writes a
+  repeated one out once. That's only tested.
+- The articles are numbered from 1, with no gaps.
+- The treaty's worth is the sum of its days' worths.
+- The file that's taken home has the same chapters, articles, numbers and notes as the fair copy.
 
 ### Where the proofs stop
 
@@ -154,7 +168,10 @@ No rule rests on a check at run time. Nobody has listened to the sounds.
 - An amendment either rewords its clause, which drops any earlier riders, or adds a rider. It
   belongs to the item on its own day's agenda. If that failed it has no effect, and the agenda names
   the item, even if the treaty has the same clause from an earlier day. The generated days reuse 24
-  subjects, so the treaty can repeat or contradict itself.
+  subjects, so the treaty can contradict itself, or have a clause both with a rider and without.
+- The ticket doesn't say what happens when a clause comes back amended differently. A note would
+  lose one day's amendments or lend them to another day, against the third rule, so it's written
+  out. A clause that's reworded into just what an earlier article says does reaffirm that article.
 - A day is finished once its last vote is called. From then on the attempt is saved, the treaty
   shows it and the next day is open, however badly it went. Before that, a reload, R or choosing a
   day drops the sitting without asking.
