@@ -1,4 +1,4 @@
-// How motions and votes are put into words.
+// How motions, votes and the treaty's notes are put into words.
 import ./rules/nations { Nation }
 import ./rules/sitting { Sitting }
 import ./rules/treaty { Article }
@@ -61,6 +61,17 @@ pub fn outcome(vote: Vote, today: Sitting) -> Text {
   if vote.is_passed { return "Passed with {arms(vote.arms)}" }
   if vote.arms < vote.item.needs { return "Failed with {vote.arms} of {arms(vote.item.needs)}" }
   "Failed without {names(vote.missing_seconders())}"
+}
+
+// The note after an article that was passed again on these later days, if there were any.
+pub fn reaffirmation(days: [Int]) -> Text? {
+  match days {
+    [] => none
+    [only] => "(Reaffirmed on day {only}.)"
+    [first, second] => "(Reaffirmed on days {first} and {second}.)"
+    [first, second, third] => "(Reaffirmed on days {first}, {second} and {third}.)"
+    else => "(Reaffirmed on {days.size} later days.)"
+  }
 }
 
 const delight: List<Text> = [

@@ -62,3 +62,12 @@ test "an amendment that passes after a rider isn't read out ahead of it" {
   expect lead_in(day.agenda[3], sitting.replay(day, day.solution))
     == "The great river shall be kept clean, "
 }
+
+test "a note names up to three later days, and counts any more" {
+  expect reaffirmation([]) is none
+  expect reaffirmation([12]) == "(Reaffirmed on day 12.)"
+  expect reaffirmation([20, 24]) == "(Reaffirmed on days 20 and 24.)"
+  expect reaffirmation([20, 24, 27]) == "(Reaffirmed on days 20, 24 and 27.)"
+  expect reaffirmation([20, 24, 27, 30]) == "(Reaffirmed on 4 later days.)"
+  expect reaffirmation([16, 20, 24, 27, 30]) == "(Reaffirmed on 5 later days.)"
+}

@@ -14,6 +14,7 @@ h3 { font-size: 1.9rem; font-weight: 700; line-height: 1.1; }
 .preamble { margin-top: 0.5rem; font-style: italic; }
 h4.eyebrow { margin: 1.2rem 0 0.3rem; color: var(--ridiculous); }
 ol { margin: 0; padding-left: 2.2rem; text-align: left; }
+.reaffirmed { color: var(--faded-ink); font-size: 0.8em; font-style: italic; }
 
 .signatures { display: flex; flex-wrap: wrap; justify-content: center; gap: 0.5rem 1.4rem; margin: 1.4rem 0 1rem; padding: 1.2rem 0 0; border-top: 1px solid var(--rule); list-style: none; }
 .signatures li { display: flex; align-items: center; gap: 0.4rem; margin: 0; color: #35527a; font-style: italic; rotate: -3deg; }

@@ -16,7 +16,7 @@ table Edition | label: Str {
 }
 
 live contents = chapters.gather(progress.best_sittings)
-live articles = @contents.flat_map(it => it.articles)
+live article_count = @contents.sum(it => it.entries.size)
 
 fn download() {
   Files.download(File([chapters.plain_text(progress.best_sittings)], "treaty.txt"))
@@ -25,7 +25,7 @@ fn download() {
 pub view Treaty() {
   var edition = Edition.fair_copy
 
-  if @articles.is_empty() {
+  if @contents.is_empty() {
     <p class="blank">"The parchment is still blank. Clauses are added at their day's last vote."</p>
     return
   }
@@ -56,9 +56,16 @@ view FairCopy() {
     <h3>{chapters.title}</h3>
     <p class="preamble">{chapters.preamble}</p>
     for chapter in @contents {
-      <h4 class="eyebrow">{chapter.heading}</h4>
+      <h4 class="eyebrow">{chapter.heading()}</h4>
       <ol start={chapter.first_number}>
-        for at, article in chapter.articles key at { <li>{article.text()}</li> }
+        for at, entry in chapter.entries key at {
+          <li>
+            {entry.text}
+            if wording.reaffirmation(entry.reaffirmed_on) is some(note) {
+              " " <small class="reaffirmed">{note}</small>
+            }
+          </li>
+        }
       </ol>
     }
     <ul class="signatures" aria-label="Signed by">
@@ -68,8 +75,8 @@ view FairCopy() {
     </ul>
     <Seal/>
     <p class="eyebrow summary">
-      "{@articles.size.with_noun("article", "articles")}, "
-      "worth {wording.signed(treaty.worth(@articles))} to the world"
+      "{@article_count.with_noun("article", "articles")}, "
+      "worth {wording.signed(chapters.worth(progress.best_sittings))} to the world"
     </p>
   </article>
 }
@@ -94,7 +101,8 @@ view Seal() {
 }
 
 fn paragraphs(text_of: fn(Article) -> Text) -> List<Paragraph> {
-  amended = @articles.filter(it => it.text() != it.original_text())
+  articles = progress.best_sittings.flat_map(it => it.articles())
+  amended = articles.filter(it => it.text() != it.original_text())
   amended.map(it => Paragraph { spans: [prose_diff.Span { text: text_of(it) }] })
 }
 
