@@ -1,6 +1,7 @@
 // The whole treaty, which has a chapter for each day on which anything new was agreed.
 import ../rules/nations { Nation }
 import ../rules/sitting { Sitting }
+import ../rules/treaty { Article }
 import ../wording
 
 pub const title = "The Treaty of the Long Afternoon"
@@ -54,6 +55,16 @@ fn later_days_with(text: Text, day: Int, agreed: [List<Text>]) -> List<Int> {
 
 // A clause earns its points on each day that it passes, though it's written out only once.
 pub fn worth(sittings: [Sitting]) -> Int { sittings.sum(it => it.worth()) }
+
+// Each change that was made to a clause's words, once, however many days made it.
+pub fn amended(sittings: [Sitting]) -> List<Article> {
+  var changed = List<Article>()
+  for article in sittings.flat_map(it => it.articles()) {
+    if article.text() != article.original_text() { changed.push_unique(article) }
+  }
+
+  changed
+}
 
 // The nations that were at the table when any article was agreed or reaffirmed.
 pub fn signatories(sittings: [Sitting]) -> List<Nation> {

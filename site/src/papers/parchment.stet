@@ -101,8 +101,7 @@ view Seal() {
 }
 
 fn paragraphs(text_of: fn(Article) -> Text) -> List<Paragraph> {
-  articles = progress.best_sittings.flat_map(it => it.articles())
-  amended = articles.filter(it => it.text() != it.original_text())
+  amended = chapters.amended(progress.best_sittings)
   amended.map(it => Paragraph { spans: [prose_diff.Span { text: text_of(it) }] })
 }
 

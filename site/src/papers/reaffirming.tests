@@ -199,3 +199,32 @@ test "a clause that comes back with or without a rider reaffirms only the articl
     "8 articles, worth +33",
   )
 }
+
+test "an amendment that several days made is shown once" {
+  tab = open_treaty_of(hinted([14, 16, 18]))
+  tab.click("Amendments")
+  expect tab.texts(css("ins")) == [", on arrival", ", at no charge"]
+}
+
+test "a clause that's reworded into an earlier article reaffirms it, for its own points" {
+  // Day 9's clause is worth −3, and day 15's rewording of "returned" is worth −2.
+  tab = open_treaty_of([(9, [10]), (15, [0, 24])])
+  expect_treaty(
+    tab,
+    [
+      "Day 9: Any Other Business",
+      "1. Stolen statues shall be given little hats. (Reaffirmed on day 15.)",
+    ],
+    "1 article, worth −5",
+  )
+  tab.click("Amendments")
+  expect tab.texts(css("del")) == ["returned"] and tab.texts(css("ins")) == ["given little hats"]
+}
+
+test "a clause that's reworded doesn't reaffirm the words that it lost" {
+  expect_articles(
+    open_treaty_of(hinted([15]) + [(30, [17])]),
+    ["4. Bees shall be protected.", "5. Bees shall be individually licensed."],
+    "5 articles, worth +10",
+  )
+}
