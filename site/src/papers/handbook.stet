@@ -61,6 +61,10 @@ pub view Handbook() {
       "An amendment belongs to the item on its own day's agenda. If that item failed, it changes "
       "nothing, even if the treaty has the same clause from an earlier day."
     </p>
+    <p>
+      "If a day passes an article that the treaty already has, word for word, it earns its points "
+      "again, but the earlier article just gets a note such as “(Reaffirmed on day 12.)”"
+    </p>
     <shortcuts.Sheet commands={controls.commands}/>
   </div>
 }

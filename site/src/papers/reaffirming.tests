@@ -228,3 +228,9 @@ test "a clause that's reworded doesn't reaffirm the words that it lost" {
     "5 articles, worth +10",
   )
 }
+
+test "the handbook explains the note" {
+  tab = open_game_after("[]")
+  tab.click("How to play")
+  expect tab.has_text(css(".handbook"), "gets a note such as “(Reaffirmed on day 12.)”")
+}
