@@ -1,4 +1,5 @@
 // The treaty says each thing once.
+import random
 import test_tabs { BrowserTab, css }
 import ../playing { choose_day, open_game_after, play }
 import ../rules/conference
@@ -233,4 +234,50 @@ test "the handbook explains the note" {
   tab = open_game_after("[]")
   tab.click("How to play")
   expect tab.has_text(css(".handbook"), "gets a note such as “(Reaffirmed on day 12.)”")
+}
+
+// The treaty by the ticket's words, from what each day passed. It shares no code with the page's.
+fn model_treaty(passed: [List<Text>]) -> List<Text> {
+  all_days = List.filled_by(passed.size, at => at + 1)
+  var lines = List<Text>(), number = 0
+  for day in all_days {
+    var has_heading = false
+    for text in passed[day - 1] {
+      days = all_days.filter(it => passed[it - 1].has(text))
+      if days[0] != day { continue }
+      if not has_heading { lines.push("Day {day}: {conference.day(day).title}") }
+      has_heading = true
+      number += 1
+      lines.push("{number}. {text}{model_note(days[1..].map(it => "{it}"))}")
+    }
+  }
+
+  lines
+}
+
+fn model_note(later: [Text]) -> Text {
+  last = later.last() else return ""
+  if later.size >= 4 { return " (Reaffirmed on {later.size} later days.)" }
+  if later.size == 1 { return " (Reaffirmed on day {last}.)" }
+  " (Reaffirmed on days {later[..later.size - 1].join(", ")} and {last}.)"
+}
+
+test "after a long conference of good and bad days, the fair copy and the file match a model" {
+  set_time_limit(120s)
+  seed = each(1, 2, 3)
+  var rng = random.new(seed)
+  var attempts = List<Attempt>(), sittings = List<sitting.Sitting>()
+  for number in 1..=60 {
+    day = conference.day(number)
+    at_random = List.filled_by(3, nth => nth * 14 + rng.below(12))
+    yawns = if rng.below(2) == 0 { at_random } else { day.solution }
+    attempts.push((number, yawns))
+    sittings.push(sitting.replay(day, yawns))
+  }
+
+  lines = model_treaty(sittings.map(played => played.articles().map(it => it.text())))
+  count = lines.count(it => not it.starts_with("Day "))
+  worth = sittings.flat_map(it => it.articles()).sum(it => it.worth())
+  expect lines.any(it => it.ends_with("later days.)"))
+  expect_treaty(open_treaty_of(attempts), lines, "{count} articles, worth +{worth}")
 }
