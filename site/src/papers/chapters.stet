@@ -15,36 +15,102 @@ pub data Chapter { key day: Int, title: Text, first_number: Int, entries: List<E
 
 pub fn Chapter.heading(self) -> Text { "Day {@day}: {@title}" }
 
+// These texts in their order, without any that has come before.
+spec fn once_each(texts: [Text]) -> [Text] {
+  claim every text: Text { result.has(text) == texts.has(text) }
+  claim every later in 0..result.size {
+    every earlier in 0..later { result[earlier] != result[later] }
+  }
+
+  last = texts.last() else return []
+  before = once_each(texts[..texts.size - 1])
+  if before.has(last) { before } else { before + [last] }
+}
+
+// The entry's article was first passed on this day, and its note has just the later days that
+// passed it. `agreed` has each day's articles.
+spec fn belongs_under(entry: Entry, day: Int, agreed: [List<Text>]) -> Bool {
+  1 <= day <= agreed.size
+    and agreed[day - 1].has(entry.text)
+    and (every earlier in agreed[..day - 1] { not earlier.has(entry.text) })
+    and entry.reaffirmed_on
+      == range_list(day + 1, agreed.size + 1).filter(later => agreed[later - 1].has(entry.text))
+}
+
 // Articles are compared as they read once they're amended. To go by the bare clause would lose one
 // day's amendments, or lend them to a day that didn't pass them.
 pub fn gather(sittings: [Sitting]) -> List<Chapter> {
+  spec passed = sittings.map(played => played.articles().map(it => it.text()))
+
+  // Nothing is said twice, and the articles are in the order that they were first passed.
+  claim result.flat_map(it => it.entries).map(it => it.text) == once_each(passed.flat_map(it => it))
+  claim every chapter in result {
+    every entry in chapter.entries { belongs_under(entry, chapter.day, passed) }
+  }
+
+  claim every at in 1..result.size { result[at - 1].day < result[at].day }
   claim every at in 0..result.size {
     result[at].first_number == 1 + result[..at].sum(it => it.entries.size)
       and not result[at].entries.is_empty()
   }
 
-  agreed = sittings.map(played => played.articles().map(it => it.text()))
-  var chapters = List<Chapter>(), written = Set<Text>(), first_number = 1
-  for at, texts in agreed {
-    invariant first_number == 1 + chapters.sum(it => it.entries.size)
-
-    day = at + 1
-    var entries = List<Entry>()
-    for text in texts {
-      if written.has(text) { continue }
-      written.add(text)
-      entries.push(Entry { text, reaffirmed_on: later_days_with(text, day, agreed) })
+  // No day loses an article, or any of the words that it was amended to have.
+  claim every played in sittings {
+    every article in played.articles() {
+      result.flat_map(it => it.entries).any(it => it.text == article.text())
     }
+  }
 
+  agreed = sittings.map(played => played.articles().map(it => it.text()))
+  var chapters = List<Chapter>(), written = List<Text>()
+  for at, played in sittings {
+    invariant written == once_each(agreed[..at].flat_map(it => it))
+    invariant written == chapters.flat_map(it => it.entries).map(it => it.text)
+    invariant written.size == chapters.sum(it => it.entries.size)
+    invariant every chapter in chapters { chapter.day <= at }
+
+    (day, first_number) = (at + 1, written.size + 1)
+    entries = write_new_articles(day, agreed, edit written)
     if entries.is_empty() { continue }
-    chapters.push(Chapter { day, title: sittings[at].day.title, first_number, entries })
-    first_number += entries.size
+    chapters.push(Chapter { day, title: played.day.title, first_number, entries })
+  }
+
+  prove every texts in agreed {
+    every text in texts { written.has(text) }
+  }
+
+  prove every at in 0..sittings.size {
+    every article in sittings[at].articles() { agreed[at].has(article.text()) }
   }
 
   chapters
 }
 
+// Returns the day's articles that haven't been written yet, and adds them to `written`.
+fn write_new_articles(day: Int, agreed: [List<Text>], edit written: List<Text>) -> List<Entry> {
+  proved require 1 <= day <= agreed.size
+    and written == once_each(agreed[..day - 1].flat_map(it => it))
+  claim written == once_each(agreed[..day].flat_map(it => it))
+  claim written == old written + result.map(it => it.text)
+  claim every entry in result { belongs_under(entry, day, agreed) }
+
+  var entries = List<Entry>()
+  for at, text in agreed[day - 1] {
+    invariant written == once_each(agreed[..day - 1].flat_map(it => it) + agreed[day - 1][..at])
+    invariant written == old written + entries.map(it => it.text)
+
+    if written.has(text) { continue }
+    written.push(text)
+    entries.push(Entry { text, reaffirmed_on: later_days_with(text, day, agreed) })
+  }
+
+  entries
+}
+
 fn later_days_with(text: Text, day: Int, agreed: [List<Text>]) -> List<Int> {
+  proved require 1 <= day <= agreed.size
+  claim result == range_list(day + 1, agreed.size + 1).filter(later => agreed[later - 1].has(text))
+
   var days = List<Int>()
   for later in day + 1..=agreed.size {
     if agreed[later - 1].has(text) { days.push(later) }
@@ -54,7 +120,11 @@ fn later_days_with(text: Text, day: Int, agreed: [List<Text>]) -> List<Int> {
 }
 
 // A clause earns its points on each day that it passes, though it's written out only once.
-pub fn worth(sittings: [Sitting]) -> Int { sittings.sum(it => it.worth()) }
+pub fn worth(sittings: [Sitting]) -> Int {
+  claim result == sittings.flat_map(it => it.articles()).sum(it => it.worth())
+
+  sittings.sum(it => it.worth())
+}
 
 // Each change that was made to a clause's words, once, however many days made it.
 pub fn amended(sittings: [Sitting]) -> List<Article> {
