@@ -97,7 +97,6 @@ fn write_new_articles(day: Int, agreed: [List<Text>], edit written: List<Text>) 
   var entries = List<Entry>()
   for at, text in agreed[day - 1] {
     invariant written == once_each(agreed[..day - 1].flat_map(it => it) + agreed[day - 1][..at])
-    invariant written == old written + entries.map(it => it.text)
 
     if written.has(text) { continue }
     written.push(text)
