@@ -83,8 +83,8 @@ diary keeps.
 3. **The treaty contains every passed clause, with later amendments applied in order.** A day has an
    article for each clause that has passed, in order, with the amendments that passed after it. Only
    a later rewording can take an amendment's words away, and no words come from a motion that failed
-   (treaty.stet and sitting.stet). The whole treaty has all of its days' articles, in order, and
-   each chapter's numbers start where the last one's stopped (papers/chapters.stet).
+   (treaty.stet and sitting.stet). The whole treaty has each of its days' articles, as amended, just
+   once, in the order that they were first passed (papers/chapters.stet).
 
 These are proved too:
 
@@ -104,6 +104,9 @@ These are proved too:
 - Whatever the diary held, it keeps a finished day's attempt or one that's at least as good. Only
   an attempt that's worth more replaces an earlier one, and no other day changes. Finishing a day
   opens the next, and none beyond it (diary.stet).
+- An article stands under the earliest day that passed it, and is reaffirmed on just the later days
+  that did, in order. The chapters go by day, and none is empty (papers/chapters.stet). Putting
+  those days into a note's words is only tested.
 
 ### What must always hold
 
@@ -120,9 +123,12 @@ These are proved too:
   browser loses it.
 - Every old save gives each day the articles that it gave before, though the treaty now writes a
   repeated one out once. That's only tested.
-- The articles are numbered from 1, with no gaps.
-- The treaty's worth is the sum of its days' worths.
+- The articles are numbered from 1, with no gaps. It's proved that the first chapter starts at 1,
+  and each other where the last one stopped. Printing the numbers is only tested.
+- The treaty's worth is the sum of its days' worths. It's proved to count every day's articles,
+  reaffirmed or not. What an article is worth, and the line under the seal, are only tested.
 - The file that's taken home has the same chapters, articles, numbers and notes as the fair copy.
+  That's only tested, with both compared to a plain model over 60 days of good and bad yawns.
 
 ### Where the proofs stop
 
@@ -134,13 +140,14 @@ to end, but it isn't proved that it, winding back or making up a day never panic
 These are only tested:
 
 - **Old saves keep their treaties.** rules/old_saves.tests pins the nations, the first 200 days and
-  some far later ones, and the treaty from a save of 100 days. A page test reads back a saved treaty
-  for days 9 and 10. If one of these fails, the change would rewrite people's treaties.
+  some far later ones, and the articles from a save of 100 days. A page test reads back a saved
+  treaty for days 9 and 10. If one of these fails, the change would rewrite people's treaties.
 - Following the hint wins the best treaty that the agenda allows, and the clerk gets two or three
   yawns. Each amendment follows its one clause, and each nation that's watched has a seat, without
   which the page would panic. That's tried for the first 200 days, and for later ones at random.
 - Adding up what a treaty is worth, and its stars. The diary's proofs compare attempts by that sum.
-- Turning articles and votes into sentences, and finding the signatories.
+- Turning articles and votes into sentences, and finding the signatories and the amendments to
+  show. The whole treaty's proofs compare articles by those sentences.
 - The page draws what the rules say: the arms, the lines of sight, the notes and their sketch, the
   agenda, the scores, the treaty and its download. For two whole days, the hall and the agenda are
   compared with the rules in every beat.
@@ -169,9 +176,10 @@ No rule rests on a check at run time. Nobody has listened to the sounds.
   belongs to the item on its own day's agenda. If that failed it has no effect, and the agenda names
   the item, even if the treaty has the same clause from an earlier day. The generated days reuse 24
   subjects, so the treaty can contradict itself, or have a clause both with a rider and without.
-- The ticket doesn't say what happens when a clause comes back amended differently. A note would
-  lose one day's amendments or lend them to another day, against the third rule, so it's written
-  out. A clause that's reworded into just what an earlier article says does reaffirm that article.
+- A clause that comes back amended differently is written out, since a note would lose one day's
+  amendments or lend them to another day, against the third rule. One that's reworded into just what
+  an earlier article says does reaffirm that article, for its own day's points.
+- "Amendments" shows each change once, without notes, even if it was made on a day that reaffirmed.
 - A day is finished once its last vote is called. From then on the attempt is saved, the treaty
   shows it and the next day is open, however badly it went. Before that, a reload, R or choosing a
   day drops the sitting without asking.
