@@ -65,26 +65,27 @@ newspapers and a yawn that goes round forever. After those, each day is made up 
 
 ## The rules
 
-The brief's three rules are kept in site/src/rules, which has no vars or views. They're proved for
-any delegates, agenda and yawns. The third is proved within each day, and for the attempts that the
-diary keeps.
+The brief's three rules are proved for any delegates, agenda and yawns, up to the limits under
+"Where the proofs stop". A file that's named without a folder is in site/src/rules.
+
+A *sitting* is one attempt at a day. The *diary* is what the browser saves: the yawns of each
+finished day's best attempt. The treaty is made from those attempts alone.
 
 1. **A delegate catches a yawn only from someone in view, and only when no longer immune.** Each
    yawn was caught from someone who was being watched and was yawning just then, with no newspaper
    in the way, and after the last immunity had worn off. Nobody who could catch one is spared, so
    immunity ends on time, and a delegate sees again once the newspaper is down. Every yawn keeps its
-   nation's timing, and a delegate's mood is alert just when their last yawn has worn off. These
-   claims have their own definitions of seeing, yawning and immunity, and share none with the code
+   nation's timing, and a delegate is alert just when they aren't about to yawn, yawning or immune
    (room.stet and nations.stet).
 2. **Each vote counts exactly the arms raised when it's called.** Those in favor are just those who
    are stretching in that beat, and the count is their arms. A motion passes just when it has enough
    arms and its seconders, and the missing seconders are just those whose arms were down. Nothing
    that happens later changes who was stretching then (votes.stet and sitting.stet).
 3. **The treaty contains every passed clause, with later amendments applied in order.** A day has an
-   article for each clause that has passed, in order, with the amendments that passed after it. Only
-   a later rewording can take an amendment's words away, and no words come from a motion that failed
-   (treaty.stet and sitting.stet). The whole treaty has each of its days' articles, as amended, just
-   once, in the order that they were first passed (papers/chapters.stet).
+   article for each clause that has passed, in order, with the amendments that passed later on that
+   same day. Only a later rewording can take an amendment's words away, and no words come from a
+   motion that failed (treaty.stet and sitting.stet). The whole treaty has each day's articles, in the
+   order that they were first passed, and no two of them read the same (papers/chapters.stet).
 
 These are proved too:
 
@@ -92,50 +93,51 @@ These are proved too:
   adjournment, and no nation has two seats (conference.stet).
 - The clerk can yawn just when the day isn't over, there's a yawn left, and there was none in this
   beat or the one before. A sitting moves on a beat at a time until it's over (sitting.stet).
-- The plan has the released yawns, and then just the marks that the clerk would have a yawn ready
-  for. A mark that's ahead is crossed out just when it isn't one of those. There's room for another
-  just when the plan has a yawn to spare, and none in that beat or next to it. The sketch then adds
-  that yawn, and pushes no other out (plan.stet).
-- Back stops at the latest cue, or at beat 0. It keeps just the earlier yawns, and changes no vote
-  that it doesn't undo. Skip stops two beats before the plan's next yawn, or at the adjournment, and
-  does nothing just when it's that near or the day is over (plan.stet and sitting.stet).
+- The plan has the released yawns, and then just the marks that the clerk could use. Any other mark
+  that's still ahead is crossed out. There's room for one more just when the plan has a yawn to
+  spare, and none in that beat or next to it. The sketch then adds that yawn, and pushes no other
+  out (plan.stet).
+- Back stops at the latest cue, or at beat 0. It keeps just the earlier yawns, and the votes up to
+  that beat stay as they were. Skip stops two beats before the plan's next mark, or else at the
+  adjournment. It does nothing just when that mark is two beats off or less, or the day is over
+  (plan.stet and sitting.stet).
 - From a day's last vote on, replaying its yawns gives the articles that the clerk saw passed
   (sitting.stet), and the diary replays each saved day with its own yawns (diary.stet).
-- Whatever the diary held, it keeps a finished day's attempt or one that's at least as good. Only
-  an attempt that's worth more replaces an earlier one, and no other day changes. Finishing a day
-  opens the next, and none beyond it (diary.stet).
+- The diary keeps a finished day's attempt or one that's at least as good. Only an attempt that's
+  worth more replaces an earlier one, and the other days' attempts stay. Finishing a day opens the
+  next, and none beyond it (diary.stet).
 - An article stands under the earliest day that passed it, and is reaffirmed on just the later days
-  that did, in order. The chapters go by day, and none is empty (papers/chapters.stet). Putting
-  those days into a note's words is only tested.
+  that did, in order. The chapters go by day, and none is empty (papers/chapters.stet).
 
 ### What must always hold
 
 - If the clerk yawns in just the plan's beats, every vote and the day's worth come out as the notes
-  promised. That's proved of the plan (`a_plan_comes_true`). Showing it in the notes is only tested.
+  promised. That's proved of the plan (`a_plan_comes_true`).
 - However the clock is wound, the delegates, the votes and the day's articles are just what the
   remaining yawns would give in an unbroken sitting. It's proved that any two sittings of a day, at
   the same beat and with the same yawns, have the same moods, votes and articles
-  (`only_the_yawns_matter`). Whom each yawn was caught from, and the drawing, are only tested.
+  (`only_the_yawns_matter`). That each yawn is caught from the same person is only tested.
 - Once a day's last vote is called, even by Skip, that attempt or one at least as good is in the
   treaty, and is saved or the player is told that it isn't. Which attempt the diary keeps is proved.
   Saving it at that moment, and the telling, are only tested.
-- Only a better attempt changes a day's part of the treaty. That's proved of the diary, unless the
-  browser loses it.
+- Only a better attempt changes a day's part of the treaty. That's proved of the articles that the
+  day passed, unless the browser loses the diary. Its chapter, numbers and notes can still change
+  when another day is bettered, since a repeated article stands under its earliest day.
 - Every old save gives each day the articles that it gave before, though the treaty now writes a
   repeated one out once. That's only tested.
 - The articles are numbered from 1, with no gaps. It's proved that the first chapter starts at 1,
-  and each other where the last one stopped. Printing the numbers is only tested.
+  and that each of the rest carries on from the one before.
 - The treaty's worth is the sum of its days' worths. It's proved to count every day's articles,
-  reaffirmed or not. What an article is worth, and the line under the seal, are only tested.
+  reaffirmed or not.
 - The file that's taken home has the same chapters, articles, numbers and notes as the fair copy.
   That's only tested, with both compared to a plain model over 60 days of good and bad yawns.
 
 ### Where the proofs stop
 
-They stop at the values that the rules return. The page's own part, which is to run the clock, pass
-on the buttons, save the yawns and the marks and draw the result, is only tested. They take the
-nations' table and each day's contents as given. They're about calls that return: a replay is proved
-to end, but it isn't proved that it, winding back or making up a day never panics.
+The proofs cover what the rules work out, and not what the page does with it. Running the clock,
+passing on the buttons, saving, and all that's drawn or printed are only tested. The proofs take
+each nation's habits and each day's contents as given. They don't rule out a panic while a day is
+made up, replayed or wound back, though a replay is proved not to run forever.
 
 These are only tested:
 
@@ -145,14 +147,18 @@ These are only tested:
 - Following the hint wins the best treaty that the agenda allows, and the clerk gets two or three
   yawns. Each amendment follows its one clause, and each nation that's watched has a seat, without
   which the page would panic. That's tried for the first 200 days, and for later ones at random.
-- Adding up what a treaty is worth, and its stars. The diary's proofs compare attempts by that sum.
-- Turning articles and votes into sentences, and finding the signatories and the amendments to
-  show. The whole treaty's proofs compare articles by those sentences.
+- What an article and a day are worth, and the stars. The proofs rely on those sums to tell which
+  attempt is better.
+- Writing an article as a sentence, with all its amendments' words. The whole treaty's proofs rely
+  on those sentences, so they wouldn't notice a word that was left out of one.
+- The words of the votes and the "Reaffirmed" notes, and finding the signatories and the amendments
+  to show.
 - The page draws what the rules say: the arms, the lines of sight, the notes and their sketch, the
   agenda, the scores, the treaty and its download. For two whole days, the hall and the agenda are
   compared with the rules in every beat.
 - The clock: each pace, the hush, the pause when the window loses the focus, and a long gap between
-  frames. The three `tested claim`s in game.stet are checked after each event of a page test.
+  frames. The three `tested claim`s in site/src/game.stet are checked after each event of a page
+  test.
 - Pencilling by mouse, key or button, which reason a refusal gives, and which marks fade. Random
   runs of marks, yawns, Back and Skip compare the page and the diary with a plain model.
 - Keeping the marks: for each day, in two tabs, and with storage that's full or unreadable.
