@@ -1,5 +1,71 @@
 # Reviews
 
+## 2027-01-09, at d9ad538
+
+A second review of the same code. Two small bugs, both in the layout on phones. I found no wrong
+vote, score or treaty, and no panic. The review below this one still stands.
+
+### What I tried
+
+All of it used the released page in headless Chromium, with emulated fingers and phones.
+
+- 24 window sizes, with tablets, half a laptop's screen, and phones held sideways under their
+  browser's bars. Also large type, high contrast, pinch zoom, and printing a treaty of 56 articles.
+- 70 changes of day in one visit. The hall, the notes and the agenda were each time just what a
+  fresh visit draws, both in the briefing and after a yawn, a mark and Skip.
+- "Amendments" for 72 random saves of 12 to 3,000 days. Each of its 2,418 rows paired a clause with
+  an amendment on the same subject, and ended as an article of the fair copy.
+- A hidden tab, a frozen one, the browser's Back and Forward while another tab saved, and a killed
+  browser. A diary that's unreadable while storage is full, or unreadable twice, and preferences
+  that can't be read or saved.
+- Day 8 in real time, through the browser's own audio, and on a processor slowed 20 times. Every
+  note that started also ended, and nothing clipped. I didn't listen.
+- Space held on five of the other buttons, keys after a button is disabled or with the focus outside
+  an open dialog, the pages of "Days", and double taps that fall through to "Rub out all".
+
+I didn't try another browser, a real phone or a screen reader.
+
+### Bugs
+
+1. **On a short phone held sideways, the notes' counts cover one another.**
+   - Input: on a touch screen at 800 by 280, which is about what an 800 by 360 phone has left under
+     its browser's bars, open day 8 and pencil in 4, 21 and 45.
+   - Right: "As planned" reads 6/5, 4/3, 1/2, 3/3, 3/3, 0/3, 3/3, 3/3, as in case 2 of the plan's
+     ticket (82c390e). README.md says that the row counts each uncalled vote, and offers the notes
+     on a phone that's held sideways.
+   - Got: items 1, 4 and 7 read "6/", "3" and "3/", with the rest under the next count, and item 6
+     can't be made out. "Arms / needed" runs together too, and its figures overlap on 13 of the
+     first 20 days, with no plan at all. The chart is 173 pixels wide, beside a big button of 459.
+     At 844 by 390 the counts are clear.
+2. **When the sound's setting can't be saved, a notice covers the big button and costs a yawn.**
+   - Input: with seven days finished and storage full, open the page on a touch screen at 390 by
+     664. Begin, turn the sound off, and tap the middle of the big button in beat 4.
+   - Right: a yawn in beat 4, which is what the same taps give when storage has room. The plan's
+     ticket says that phones keep the big button on the first screen, and style.css that notices
+     keep "clear of the big button", as the diary's do.
+   - Got: "Your changes couldn't be saved on this device." lies over about three quarters of the
+     button, and takes the tap. There's no yawn, and the clock runs on. It was still there in beat
+     30, until I tapped "Dismiss". At 360 by 720 it covers about two fifths, and at 390 by 800 none.
+
+The earlier review's bug 2 isn't only on phones. Day 8 opens with the hall wholly above a desktop
+window of 683 by 650, which is half a small laptop's screen. It does at 1280 by 800 too, if the
+browser's type is set to 24 pixels.
+
+### For the owner to decide
+
+1. **Is it all right that a killed browser can lose more than "a day or two"?** With marks and Skip
+   at the brisk pace, a script won days 1 to 8 in 30 seconds. I killed the browser, and only day 1
+   was left, with no notice. That's within README.md's "last minute's saves", and a person would be
+   slower, but Skip fits more days into that minute.
+2. **Should leaving by the browser's Back button call a recess?** Leave day 1 in beat 3, and come
+   back by Forward. The clock runs on at once, where coming back from another tab finds a recess.
+3. **Should the minutes open at their top?** At 844 by 390, after a perfect day 5 or 8, they open
+   scrolled past the verdict and nearly all of the stars.
+4. **Should the notes work in high contrast?** With forced colors, the votes' green and red columns
+   vanish, and no count lights up when its motion would pass.
+5. **Should the letter keys work with any keyboard?** With a Russian layout, the keys at Y, H and S
+   do nothing. Each has a button.
+
 ## 2027-01-09, at 433ced9
 
 Two bugs, both in the controls. I found no wrong vote, score or treaty, and no panic.
