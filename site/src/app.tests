@@ -1,7 +1,7 @@
 import test_tabs { BrowserTab, css }
 import ./playing {
-  begin, marks_shown, open_game, open_game_after, open_game_on, open_phone, plan_worth, play,
-  settle, sketch_beat, wait_beats,
+  Screen, visit_on, begin, marks_shown, open_game, open_game_after, open_game_on, open_phone,
+  plan_worth, play, settle, sketch_beat, wait_beats,
 }
 
 with test_tabs
@@ -89,6 +89,26 @@ fn is_in_window(tab: BrowserTab, selector: Str, width: Int, height: Int) -> Bool
     and box.y >= 0.0
     and box.x + box.width <= F64(width)
     and box.y + box.height <= F64(height)
+}
+
+// Whether all of that part is in the window, and none of it is behind the big button.
+fn shows_with_the_button(tab: BrowserTab, selector: Str, screen: Screen) -> Bool {
+  (width, height) = screen.size()
+  is_in_window(tab, selector, width, height)
+    and is_in_window(tab, ".the-button", width, height)
+    and not tab.bounding_box(css(selector)).overlaps(tab.bounding_box(css(".the-button")))
+}
+
+fn expect_a_good_first_visit(tab: BrowserTab, screen: Screen) {
+  for part in [".masthead", ".hall", ".memo"] { expect shows_with_the_button(tab, part, screen) }
+  tab.scroll_by(css(".hall"), 0.0, tab.bounding_box(css(".chart")).y - 2.0)
+  expect shows_with_the_button(tab, ".chart", screen)
+}
+
+test "a small window opens on the hall, the memo and the button, and can show the chart with it" {
+  set_time_limit(120s)
+  screen = each(Screen.phone(360, 550), :phone(360, 560), :phone(375, 553), :desktop(683, 650))
+  expect_a_good_first_visit(visit_on(screen, each(1, 8, 20)), screen)
 }
 
 test "a phone that's held sideways shows the whole hall and the button" {

@@ -27,6 +27,28 @@ pub fn open_game_after(best_yawns: Str) -> BrowserTab {
   tab
 }
 
+// A phone has a touch screen, and a desktop window has a mouse.
+pub type Screen = phone(Int, Int) | desktop(Int, Int)
+
+pub fn Screen.size(self) -> (Int, Int) {
+  match self {
+    :phone(width, height) | :desktop(width, height) => (width, height)
+  }
+}
+
+// A fresh visit on that day, in a window that has its size from the start.
+pub fn visit_on(screen: Screen, number: Int) -> BrowserTab {
+  (width, height) = screen.size()
+  tab = open_blank_tab()
+  if screen is :phone(_, _) { tab.add_touch_screen() }
+  tab.resize(width, height)
+  tab.set_frame_rate(8)
+  tab.store(:local, "preferences", `{"is_muted":true}`)
+  tab.store(:local, "diary", `{"best_yawns":[` + List.filled(number - 1, "[]").join(",") + "]}")
+  tab.visit("/")
+  tab
+}
+
 // Opens the page on that day, for someone who has sat through the earlier ones without a yawn.
 pub fn open_game_on(number: Int) -> BrowserTab {
   open_game_after("[{List.filled(number - 1, "[]").join(",")}]")
