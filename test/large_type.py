@@ -1,5 +1,7 @@
 #!/usr/bin/env -S python3 -B
 """With the browser's type enlarged, the page still opens on the hall, the memo and the button."""
+import itertools
+
 from chromium import open_tab
 
 
@@ -18,7 +20,8 @@ def expect_with_the_button(tab, selector, height):
 
 
 with open_tab() as tab:
-    for width, height, type_size in [(1280, 800, 24)]:
+    windows = [(1280, 800), (1024, 768), (1366, 650), (1920, 950)]
+    for (width, height), type_size in itertools.product(windows, [24, 20, 18]):
         for day in [1, 8, 20]:
             print(f"day {day} at {width} by {height}, with type of {type_size}")
             tab.visit(width, height, day, type_size=type_size)

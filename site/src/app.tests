@@ -1,7 +1,8 @@
+import random
 import test_tabs { BrowserTab, css }
 import ./playing {
-  Screen, visit_on, begin, marks_shown, open_game, open_game_after, open_game_on, open_phone,
-  plan_worth, play, settle, sketch_beat, wait_beats,
+  Screen, revisit_on, visit_on, begin, marks_shown, open_game, open_game_after, open_game_on,
+  open_phone, plan_worth, play, settle, sketch_beat, wait_beats,
 }
 
 with test_tabs
@@ -92,23 +93,47 @@ fn is_in_window(tab: BrowserTab, selector: Str, width: Int, height: Int) -> Bool
 }
 
 // Whether all of that part is in the window, and none of it is behind the big button.
-fn shows_with_the_button(tab: BrowserTab, selector: Str, screen: Screen) -> Bool {
-  (width, height) = screen.size()
+fn shows_with_the_button(tab: BrowserTab, selector: Str, size: (Int, Int)) -> Bool {
+  (width, height) = size
   is_in_window(tab, selector, width, height)
     and is_in_window(tab, ".the-button", width, height)
     and not tab.bounding_box(css(selector)).overlaps(tab.bounding_box(css(".the-button")))
 }
 
-fn expect_a_good_first_visit(tab: BrowserTab, screen: Screen) {
-  for part in [".masthead", ".hall", ".memo"] { expect shows_with_the_button(tab, part, screen) }
+fn expect_a_good_first_visit(tab: BrowserTab, size: (Int, Int)) {
+  for part in [".masthead", ".hall", ".memo"] { expect shows_with_the_button(tab, part, size) }
   tab.scroll_by(css(".hall"), 0.0, tab.bounding_box(css(".chart")).y - 2.0)
-  expect shows_with_the_button(tab, ".chart", screen)
+  expect shows_with_the_button(tab, ".chart", size)
 }
 
 test "a small window opens on the hall, the memo and the button, and can show the chart with it" {
   set_time_limit(120s)
   screen = each(Screen.phone(360, 550), :phone(360, 560), :phone(375, 553), :desktop(683, 650))
-  expect_a_good_first_visit(visit_on(screen, each(1, 8, 20)), screen)
+  expect_a_good_first_visit(visit_on(screen, each(1, 8, 20)), screen.size())
+}
+
+test "so does any window from the smallest sizes up, on any day" {
+  set_time_limit(120s)
+
+  // These are upright phones, sideways phones, tablets, and narrow, short and large windows.
+  (least, most) = each(
+    (Screen.phone(360, 550), (540, 950)),
+    (:phone(640, 280), (950, 520)),
+    (:phone(600, 550), (1400, 1400)),
+    (:desktop(500, 550), (900, 700)),
+    (:desktop(900, 550), (1500, 660)),
+    (:desktop(900, 660), (2000, 1200)),
+  )
+  var rng = random.new(least.size().0 + least.size().1)
+  tab = visit_on(least, 8)
+  expect_a_good_first_visit(tab, least.size())
+  for _ in 0..10 {
+    (width, height) = least.size()
+    size = (width + rng.below(most.0 - width), height + rng.below(most.1 - height))
+    tab.resize(size.0, size.1)
+    revisit_on(tab, 1 + rng.below(20))
+    expect_a_good_first_visit(tab, size)
+  }
 }
 
 test "a phone that's held sideways shows the whole hall and the button" {

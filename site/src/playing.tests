@@ -44,9 +44,14 @@ pub fn visit_on(screen: Screen, number: Int) -> BrowserTab {
   tab.resize(width, height)
   tab.set_frame_rate(8)
   tab.store(:local, "preferences", `{"is_muted":true}`)
-  tab.store(:local, "diary", `{"best_yawns":[` + List.filled(number - 1, "[]").join(",") + "]}")
-  tab.visit("/")
+  revisit_on(tab, number)
   tab
+}
+
+// The new address makes it a fresh visit, where a reload would go back to the old scroll position.
+pub fn revisit_on(tab: BrowserTab, number: Int) {
+  tab.store(:local, "diary", `{"best_yawns":[` + List.filled(number - 1, "[]").join(",") + "]}")
+  tab.visit(if tab.address() == "/" { "/?again" } else { "/" })
 }
 
 // Opens the page on that day, for someone who has sat through the earlier ones without a yawn.
