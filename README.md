@@ -7,6 +7,7 @@ the treaty home.
 
     stet run --watch    # serves the page
     stet test           # runs the tests, a few of which need Chromium
+    stet test --scripts # also runs those in test/, which need Python and Chromium
     stet prove          # proves the claims
     stet release        # writes the site to site/dist
 
@@ -18,8 +19,17 @@ Press the big button, or Space, to begin the day and to yawn. The notes under th
 stretch when, and sketch what one more yawn would do. While the clock is stopped, point at them, tap
 them or use ← and → to sketch a later one. Point at a nation's name there, or tap it, for its
 habits. P pauses, R restarts, H shows a hint and M turns the sound off. Outside a dialog, Space is
-always the big button, so use Enter on the others. On a phone that's held sideways, the button stays
-beside the hall, the notes or the agenda, whichever is scrolled to.
+always the big button, so use Enter on the others.
+
+### Small windows
+
+- The smallest sizes are 360 by 550 for an upright phone, 640 by 280 for one that's held sideways,
+  and 500 by 550 for a desktop window. With the browser's type at 24 pixels, it's 1024 by 768.
+- From those sizes up, a fresh visit shows the hall, the memo and the whole big button. The notes
+  may need a scroll, but their whole chart can be seen along with the button.
+- In a window that's up to 896 pixels wide, or more with larger type, the big button and the count
+  of yawns stay at the foot while the rest scrolls. On a phone that's held sideways, they stay
+  beside the hall, the notes or the agenda, whichever is scrolled to.
 
 ### The plan
 
@@ -217,7 +227,6 @@ No rule rests on a check at run time. Nobody has listened to the sounds.
   out a faded mark, go back to it or rub out all, which also needs the clock to be stopped.
 - A pen's tap on the chart counts as a finger's. A refusal is shown under the notes until the sketch
   moves or a mark is made or rubbed out. Marks that can't be saved last until the page is closed.
-- On an upright phone that's under 792 pixels high, the plan's buttons come below the big one.
 
 ## The code
 

@@ -45,10 +45,13 @@ h2, h3 { font-family: var(--font-heading); }
 
 .conference {
   display: grid;
-  grid-template: "hall agenda" auto "notes agenda" 1fr "notes controls" auto "tools controls" auto / minmax(0, 1fr) 21.5rem;
+  grid-template: "hall side" auto "notes side" 1fr "tools side" auto / minmax(0, 1fr) 21.5rem;
   gap: 0.75rem;
   min-height: min(100dvh - 4.5rem, 66rem);
 }
+
+/* However tall the hall and the notes are, the controls are on the first screen. */
+.side { grid-area: side; display: grid; grid-template: "agenda" 1fr "controls" auto / minmax(0, 1fr); gap: inherit; max-height: calc(100dvh - 4.5rem); }
 
 .useful { --tone: var(--useful); }
 .ridiculous { --tone: var(--ridiculous); }
@@ -64,6 +67,9 @@ h2, h3 { font-family: var(--font-heading); }
 .toasts { --toasts-inset: 0 auto auto 0.5rem; width: min(46rem, 100vw - 20rem); }
 .toast { width: auto; padding-block: 0.4rem; color: var(--ink); }
 
+/* A tapped nation's habits can reach down to the big button, which still gets the tap. */
+#habits { pointer-events: none; }
+
 .flag { flex: none; width: 1.15rem; }
 
 @media (max-width: 56rem) {
@@ -71,12 +77,19 @@ h2, h3 { font-family: var(--font-heading); }
   .masthead h1 { font-size: 1.1rem; }
   .masthead .ghost:not(.icon) { gap: 0.25rem; padding-inline: 0.35rem; }
   .conference { grid-template: "hall" "notes" "tools" "controls" "agenda" / minmax(0, 1fr); gap: 0.5rem; min-height: 0; }
+  .side { display: contents; }
 }
 
-/* On a short phone, the plan's buttons give way, so that the big one stays on the first screen. */
-@media (max-width: 56rem) and (32rem < height < 49.5rem) {
-  .conference { grid-template-areas: "hall" "notes" "." "." "tools" "." "agenda"; grid-template-rows: none; }
-  .conference .controls { display: contents; }
+/* In one column, the big button is docked at the foot of the window, and the rest scrolls behind it.
+   The hall is no wider than fits between the masthead and the dock. */
+@media (width <= 56rem) and ((orientation: portrait) or (height > 32rem)) {
+  :root { --dock: 7rem; scroll-padding-bottom: var(--dock); }
+  .page { padding-bottom: calc(var(--dock) + 0.5rem); }
+  .conference { --hall-width: calc((100dvh - 4.25rem - var(--speech-strip, 0rem) - var(--dock)) / 0.48); }
+
+  @media (width <= 42rem) {
+    .conference { --speech-strip: 6.2rem; }
+  }
 }
 
 /* On a phone held sideways, the controls stay beside whatever is scrolled to. The hall is as wide as
@@ -90,6 +103,7 @@ h2, h3 { font-family: var(--font-heading); }
     gap: 0.5rem;
     min-height: 0;
   }
+  .side { display: contents; }
 }
 
 @media (max-width: 40rem) {

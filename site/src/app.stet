@@ -33,8 +33,7 @@ view Page() {
       <Hall/>
       <Notes/>
       <Tools/>
-      <Controls/>
-      <Agenda/>
+      <div class="side"><Controls/><Agenda/></div>
     </main>
     if game.phase == :adjourned { <Minutes/> }
     <OpenPaper/>

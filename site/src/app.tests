@@ -208,9 +208,8 @@ test "with a plan, a phone has the hall and the button on its first screen, and 
     expect is_in_window(tab, ".the-button", width, height)
     expect not tab.overflows_horizontally(css("html, .tools"))
 
-    // At most the big button and its count of yawns come between them.
     (notes, tools) = (tab.bounding_box(css(".notes")), tab.bounding_box(css(".tools")))
-    expect 0.0 <= tools.y - notes.y - notes.height < if 400 < height < 800 { 120.0 } else { 10.0 }
+    expect 0.0 <= tools.y - notes.y - notes.height < 10.0
     expect not tab.bounding_box(css(".remarks")).overlaps(tab.bounding_box(css(".pencil")))
   }
 }

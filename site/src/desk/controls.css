@@ -1,4 +1,5 @@
-.controls { grid-area: controls; display: grid; gap: 0.5rem; }
+.controls { grid-area: controls; }
+.controls, .dock { display: grid; gap: 0.5rem; }
 
 .the-button {
   height: 4rem;
@@ -27,6 +28,10 @@ kbd { border-radius: 4px; color: inherit; }
 .extras button { padding-inline: 0.45rem; }
 .extras button[aria-pressed="true"] { background: var(--paper); color: var(--ink); }
 .extras { display: flex; align-items: center; justify-content: space-between; }
+
+@media (width <= 56rem) and ((orientation: portrait) or (height > 32rem)) {
+  .dock { position: fixed; inset: auto 0 0; z-index: 1; align-content: start; height: var(--dock); padding: 0.5rem 0.5rem 0; background: var(--night); box-shadow: 0 -1px 0 #ffffff2e; }
+}
 
 @media (orientation: landscape) and (height <= 32rem) {
   .controls { position: sticky; top: 0.5rem; align-self: start; }

@@ -52,7 +52,7 @@ table button_label(phase: Phase) -> Str {
 
 pub view Controls() {
   <section class="controls" aria-label="Controls">
-    <TheButton/>
+    <div class="dock"><TheButton/></div>
     <div class="extras">
       <button class="small ghost" disabled={game.phase != :running} on.click={game.toggle_pause()}>
         <Icon name={icons.pause}/>"Pause"

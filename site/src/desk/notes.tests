@@ -1,7 +1,7 @@
 import test_tabs { BrowserTab, css, role, wait }
 import ../playing {
   choose_day, counts, marks_shown, open_game, open_game_after, open_game_on, open_phone, pencil,
-  plan_worth, play, sketch, wait_beats,
+  plan_worth, play, sketch, visit_on, wait_beats,
 }
 import ../rules/conference
 import ../rules/sitting
@@ -51,6 +51,17 @@ test "a tap on a nation's name shows its habits" {
   expect tab.is_visible(
     "Yawns 3 beats after seeing one, raises 1 arm for 5, and is then immune for 4."
   )
+}
+
+test "habits that reach down to the big button don't take its tap" {
+  set_time_limit(120s)
+  tab = visit_on(:phone(360, 550), 8)
+  tab.tap(css(".labels .lane", text: "Torporia"))
+  (panel, button) = (tab.bounding_box(role(:tooltip)), tab.bounding_box(css(".the-button")))
+  expect panel.y + panel.height > button.y + 4.0
+  tab.finger_down(css(".the-button"), panel.x + panel.width / 2.0 - button.x, 2.0)
+  tab.finger_up()
+  expect tab.is_visible("Yawn")
 }
 
 test "pointing at a vote's column sketches a yawn in that beat, until the clock starts" {

@@ -1,4 +1,4 @@
-.hall { grid-area: hall; position: relative; overflow: hidden; border-radius: var(--radius); container-type: inline-size; }
+.hall { grid-area: hall; position: relative; justify-self: center; width: min(100%, var(--hall-width, 100%)); overflow: hidden; border-radius: var(--radius); container-type: inline-size; }
 svg { display: block; width: 100%; }
 
 .place-card rect { fill: var(--paper); stroke: var(--ink); stroke-width: 1.2; transition: fill 140ms; }
