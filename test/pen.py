@@ -1,5 +1,7 @@
 #!/usr/bin/env -S python3 -B
 """A pen's taps do just what a finger's would, and its hovering moves nothing."""
+import random
+
 from chromium import open_tab
 
 FIRST_DAYS_BEATS = 29
@@ -37,6 +39,13 @@ def touch_with_pen(tab, first, *rest):
     send_pen(tab, "mouseReleased", [first, *rest][-1], button="left", clickCount=1)
 
 
+def touch_with_finger(tab, first, *rest):
+    for kind, points in [("Start", [first]), *[("Move", [point]) for point in rest], ("End", [])]:
+        touches = [{"x": x, "y": y} for x, y in points]
+        tab.call("Input.dispatchTouchEvent", type="touch" + kind, touchPoints=touches)
+        tab.settle()
+
+
 def expect_plan(tab, marks, worth):
     shown = tab.texts(".own .mark"), tab.texts(".plan-worth")
     assert shown == (marks, [f"The plan is worth {worth} of 5"] if marks else []), shown
@@ -54,6 +63,38 @@ def pencil_in_the_first_day(tab, width):
     expect_plan(tab, ["6", "21"], "+5")
 
 
+def draw_stroke(tab, rng):
+    """A tap on the chart, a nation's name or a pencil's button, or a drag along the chart."""
+    beat = rng.randrange(FIRST_DAYS_BEATS)
+    button = rng.choice([PENCIL_IN, PENCIL_IN, LATER, "#name-kipland", "#name-dozania"])
+    tap, press = [on_chart(tab, beat)], [middle(tab, button)]
+    drag = [on_chart(tab, (beat + beats) % FIRST_DAYS_BEATS) for beats in [0, 8, 12]]
+    return rng.choice([tap, press, press, drag])
+
+
+def shown(tab):
+    parts = [".sketch-beat", ".own .mark", ".chart .count", ".remarks", "#habits"]
+    return [tab.texts(part) for part in parts]
+
+
+def compare_with_a_finger(tab, width, rng):
+    tab.visit(width, 800, is_phone=True)
+    strokes = [draw_stroke(tab, rng) for _ in range(40)]
+    by_finger = []
+    for stroke in strokes:
+        touch_with_finger(tab, *stroke)
+        by_finger.append(shown(tab))
+    assert any(marks for _, marks, *_ in by_finger) and any(habits for *_, habits in by_finger)
+
+    tab.visit(width, 800, is_phone=True)
+    for stroke, expected in zip(strokes, by_finger):
+        touch_with_pen(tab, *stroke)
+        for point in draw_stroke(tab, rng) + draw_stroke(tab, rng):
+            hover(tab, point)
+        assert shown(tab) == expected, f"a pen gives {shown(tab)}, and a finger {expected}"
+
+
 with open_tab() as tab:
     for width in [1280, 390]:
         pencil_in_the_first_day(tab, width)
+        compare_with_a_finger(tab, width, random.Random(width))
