@@ -18,8 +18,8 @@ var pointed: Int? = none
 // change.
 pub var refused: Refusal? = none
 
-// Keys and fingers leave the sketch where it is, so each recess, each day and each move of the
-// clock starts afresh.
+// Keys, fingers and pens leave the sketch where it is, so each recess, each day and each move of
+// the clock starts afresh.
 task forget_the_sketch {
   restart on game.phase, game.number, @now
 
@@ -46,15 +46,22 @@ fn sketch_at(beat: Int) { point(min(beat, @day.length() - 1)) }
 
 pub fn move_sketch(beats: Int) { sketch_at(@trial_beat + beats) }
 
+// Only a mouse points without touching. A pen can hover too, but it's treated as a finger.
+fn is_mouse(event: PointerEvent) -> Bool { not event.touch and not event.pen }
+
+// Whether the latest pointer on the notes was a mouse. Not every browser's click says so, and when
+// a pen leaves, Chromium reports that a mouse has left too.
+var is_by_mouse = false
+var is_pressed = false
+
 fn point_at(event: PointerEvent) {
+  @is_by_mouse = is_mouse(event)
+  if not @is_by_mouse and not @is_pressed { return }
   if (event.x / event.width * F64(@day.length())).floor().to_int() is some(beat) { sketch_at(beat) }
 }
 
-// Not every browser's click says whether it came from a finger, but the press before it does.
-var is_mouse_press = false
-
 fn press_at(event: PointerEvent) {
-  @is_mouse_press = not event.touch and not event.pen
+  @is_pressed = true
   point_at(event)
 }
 
@@ -94,9 +101,11 @@ pub view Notes() {
       class="chart"
       role="presentation"
       on.pointerdown={press_at(event)}
-      on.click={if @is_mouse_press { pencil_in() }}
+      on.click={if @is_by_mouse { pencil_in() }}
       on.pointermove={point_at(event)}
-      on.pointerleave={if not event.touch { point(none) }}
+      on.pointerup={@is_pressed = false}
+      on.pointercancel={@is_pressed = false}
+      on.pointerleave={if @is_by_mouse { point(none) }}
     >
       <div class="heading"><VoteColumns/></div>
       <ClerksLane/>
@@ -137,8 +146,9 @@ view Name(nation: Nation) {
     class="lane plain"
     id="name-{nation.name}"
     data-tip={habits(nation)}
+    on.pointerdown={@is_by_mouse = is_mouse(event)}
     on.click={@tapped = nation}
-    on.pointerleave={if not event.touch { @tapped = none }}
+    on.pointerleave={if @is_by_mouse { @tapped = none }}
   >
     <Flag nation={nation}/>
     {nation.title}
