@@ -1,9 +1,10 @@
-import test_tabs { BrowserTab, wait }
-import ./playing { open_game, play }
+import test_tabs { BrowserTab, becomes_true, css, wait }
+import ./playing { open_game, play, sketch_beat, visit_on }
 
 with test_tabs
 
 const afresh = "Your earlier treaty couldn't be read, so the conference starts afresh."
+const unsaved_choice = "Your changes couldn't be saved on this device."
 const cut_short = `{"best_yawns":[[6,21],[4,2`
 
 fn open_with_diary(text: Str?) -> BrowserTab {
@@ -51,4 +52,44 @@ test "the notice outlasts a restart and a save that fails, and stays away once i
   expect tab.is_visible("Yawn")
   tab.press("r")
   expect not tab.is_visible(afresh) and tab.stored(:local, "diary") == cut_short
+}
+
+// Stet draws its own notices in #notices.
+fn expect_the_buttons_clear(tab: BrowserTab) {
+  buttons = tab.bounding_boxes(css(".masthead button, .the-button"))
+  expect buttons.size == 5
+  for notice in tab.bounding_boxes(css(".toasts, #notices")) {
+    expect not buttons.any(it => it.overlaps(notice))
+  }
+}
+
+test "a sound or a pace that can't be saved is reported, and the big button still takes its tap" {
+  set_time_limit(120s)
+  tab = visit_on(each(:phone(390, 664), :phone(360, 560), :phone(360, 720)), 8)
+  tab.tap("Turn the sound on")
+  tab.set_storage_full(true)
+  tab.tap("Begin the sitting")
+  tab.tap(each("Turn the sound off", "Pace: Steady"))
+  expect becomes_true(10s, () => sketch_beat(tab) == 4) and tab.is_visible(unsaved_choice)
+  expect_the_buttons_clear(tab)
+  button = tab.bounding_box(css(".the-button"))
+  tab.finger_down(css(".the-button"), button.width / 2.0, button.height / 2.0)
+  tab.finger_up()
+  expect tab.is_visible("2 yawns left") and tab.is_visible(unsaved_choice)
+  tab.press("s")
+  expect tab.texts(css(".outcome"))[0] == "Passed with 6 arms"
+}
+
+test "on a narrow phone, neither one notice nor two cover the top buttons or the big one" {
+  set_time_limit(120s)
+  tab = visit_on(each(:phone(360, 720), :phone(360, 560)), 1)
+  tab.tap("Turn the sound on")
+  tab.store(:local, "diary", cut_short)
+  tab.reload()
+  expect tab.is_visible(afresh)
+  expect_the_buttons_clear(tab)
+  tab.set_storage_full(true)
+  tab.tap("Turn the sound off")
+  expect tab.is_visible(afresh) and tab.is_visible(unsaved_choice)
+  expect_the_buttons_clear(tab)
 }
