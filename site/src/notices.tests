@@ -1,5 +1,6 @@
+import random
 import test_tabs { BrowserTab, becomes_true, css, wait }
-import ./playing { open_game, play, sketch_beat, visit_on }
+import ./playing { Screen, open_game, play, sketch_beat, visit_on }
 
 with test_tabs
 
@@ -92,4 +93,36 @@ test "on a narrow phone, neither one notice nor two cover the top buttons or the
   tab.tap("Turn the sound off")
   expect tab.is_visible(afresh) and tab.is_visible(unsaved_choice)
   expect_the_buttons_clear(tab)
+}
+
+test "with every notice up, in any window and however it's scrolled, those buttons are clear" {
+  set_time_limit(120s)
+  (least, most) = each(
+    (Screen.phone(360, 550), (900, 1000)),
+    (:phone(640, 280), (1100, 520)),
+    (:desktop(500, 550), (1500, 900)),
+  )
+  tab = visit_on(least, 1)
+  tab.store(:local, "marks", `{"by_day":[[1,[28]]]}`)
+  tab.store(:local, "diary", cut_short)
+  tab.reload()
+  tab.set_storage_full(true)
+
+  // Skip stops at the first day's last vote.
+  for key in ["s", "m"] { tab.press(key) }
+  expect [afresh, unsaved_choice, "Open the treaty"].all(it => tab.is_visible(it))
+  (least_width, least_height) = least.size()
+  var rng = random.new(least_width), width = least_width, height = least_height
+  for _ in 0..8 {
+    tab.resize(width, height)
+    for down in [-2000, rng.below(400), 2000] {
+      tab.scroll_by(css(".the-button"), 0.0, F64(down))
+      expect_the_buttons_clear(tab)
+      list = tab.bounding_box(css(".toasts"))
+      expect list.y >= 0.0 and list.y + list.height <= F64(height)
+    }
+
+    width = least_width + rng.below(most.0 - least_width)
+    height = least_height + rng.below(most.1 - least_height)
+  }
 }
