@@ -30,6 +30,7 @@ always the big button, so use Enter on the others.
 - In a window that's up to 896 pixels wide, or more with larger type, the big button and the count
   of yawns stay at the foot while the rest scrolls. On a phone that's held sideways, they stay
   beside the hall, the notes or the agenda, whichever is scrolled to.
+- Notices keep to the top left, and never cover the big button or the top buttons.
 
 ### The plan
 
@@ -210,6 +211,8 @@ No rule rests on a check at run time. Nobody has listened to the sounds.
 - If the diary can't be read, the conference starts afresh, and a notice says so until it's
   dismissed or a day is saved. That save keeps the old text under "diary.unread", which the page
   never offers back. Until then, each new visit gets the notice again.
+- If the sound or the pace can't be saved, a notice says so after each change, until it's dismissed
+  or one of them is saved. The choice lasts until the page is closed.
 - A browser that's killed can lose the last minute's saves, which is a day or two.
 - Begin and Resume start with a hush of 0.3 seconds at any pace, as does resuming by Space or P. The
   clock waits, and a click or a tap on the big button does nothing. Enter counts as a click, but

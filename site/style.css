@@ -36,7 +36,7 @@ h2, h3 { font-family: var(--font-heading); }
   color: var(--paper);
 }
 
-.masthead { display: flex; flex-wrap: wrap; align-items: center; justify-content: space-between; padding: 0.55rem 0; }
+.masthead { display: flex; align-items: center; justify-content: space-between; padding: 0.55rem 0; }
 .masthead nav { display: flex; }
 .masthead h1 { color: var(--gold); font: italic 700 1.7rem var(--font-heading); }
 
@@ -63,8 +63,16 @@ h2, h3 { font-family: var(--font-heading); }
 .item-number { display: grid; place-items: center; width: 1.35rem; height: 1.35rem; border-radius: 50%; background: var(--tone); color: #fff; font-size: 0.78rem; font-weight: 700; }
 .ridiculous .item-number { border-radius: 3px; }
 
-/* Notices stay until they're dismissed, so they keep to the top, clear of the big button. */
-.toasts { --toasts-inset: 0 auto auto 0.5rem; width: min(46rem, 100vw - 20rem); }
+/* Notices stay until they're dismissed, so each layout gives them a corner that neither the top
+   buttons nor the big one can be scrolled into. Stet reports a panic in #notices. */
+:root { --notices-top: 0rem; --notices-width: min(46rem, 50vw + 8.5rem, 100vw - 24rem); }
+.toasts, #notices {
+  --toasts-inset: var(--notices-top) auto auto 0.5rem;
+  inset: var(--toasts-inset);
+  width: var(--notices-width);
+  max-height: calc(100dvh - var(--notices-top) - var(--dock, 0rem)) !important;
+  overflow-y: auto;
+}
 .toast { width: auto; padding-block: 0.4rem; color: var(--ink); }
 
 /* A tapped nation's habits can reach down to the big button, which still gets the tap. */
@@ -74,7 +82,7 @@ h2, h3 { font-family: var(--font-heading); }
 
 @media (max-width: 56rem) {
   .page { padding: 0 0.5rem 1rem; }
-  .masthead h1 { font-size: 1.1rem; }
+  .masthead h1 { max-height: 2lh; overflow: hidden; font-size: min(1.1rem, 5vw); line-height: 1.2; }
   .masthead .ghost:not(.icon) { gap: 0.25rem; padding-inline: 0.35rem; }
   .conference { grid-template: "hall" "notes" "tools" "controls" "agenda" / minmax(0, 1fr); gap: 0.5rem; min-height: 0; }
   .side { display: contents; }
@@ -83,7 +91,7 @@ h2, h3 { font-family: var(--font-heading); }
 /* In one column, the big button is docked at the foot of the window, and the rest scrolls behind it.
    The hall is no wider than fits between the masthead and the dock. */
 @media (width <= 56rem) and ((orientation: portrait) or (height > 32rem)) {
-  :root { --dock: 7rem; scroll-padding-bottom: var(--dock); }
+  :root { --dock: 7rem; --notices-top: 4rem; --notices-width: min(46rem, 100% - 1rem); scroll-padding-bottom: var(--dock); }
   .page { padding-bottom: calc(var(--dock) + 0.5rem); }
   .conference { --hall-width: calc((100dvh - 4.25rem - var(--speech-strip, 0rem) - var(--dock)) / 0.48); }
 
@@ -95,19 +103,20 @@ h2, h3 { font-family: var(--font-heading); }
 /* On a phone held sideways, the controls stay beside whatever is scrolled to. The hall is as wide as
    the window's height allows, once the masthead and the chair's words have had theirs. */
 @media (orientation: landscape) and (height <= 32rem) {
+  :root {
+    --hall-column: min((100dvh - 8rem) / 0.48, 100vw - 12.5rem);
+    --notices-top: 3.25rem;
+    --notices-width: calc(var(--hall-column) - 1rem);
+  }
   .page { padding: 0 0.5rem 1rem; }
   .masthead { padding: 0.2rem 0; }
   .masthead h1 { font-size: 1.1rem; }
   .conference {
-    grid-template: "hall controls" "notes controls" "tools controls" "agenda controls" / minmax(0, calc((100dvh - 8rem) / 0.48)) minmax(11rem, 1fr);
+    grid-template: "hall controls" "notes controls" "tools controls" "agenda controls" / minmax(0, var(--hall-column)) minmax(11rem, 1fr);
     gap: 0.5rem;
     min-height: 0;
   }
   .side { display: contents; }
-}
-
-@media (max-width: 40rem) {
-  .toasts { --toasts-inset: 2.8rem auto auto 0.5rem; width: calc(100vw - 1rem); }
 }
 
 @media (prefers-reduced-motion: reduce) {

@@ -1,15 +1,24 @@
-// Trouble with the diary, which the page shows until it's dismissed or over.
+// Trouble with storage, which the page shows until it's dismissed or over.
 import widgets/toasts
 import ./papers/papers
+import ./preferences
 import ./progress
 import ./rules/conference { DayNumber }
 
-// A toast that has a button goes when its caller is stopped, which a save does to both of these.
+// A toast that has a button goes when its caller is stopped, which a save does to each of these.
 
 task warn_if_unreadable {
   run while progress.is_unreadable
 
   warning = "Your earlier treaty couldn't be read, so the conference starts afresh."
+  _ = await toasts.show_with_button(warning, "Very well", kind: :warning, duration: 0s)
+}
+
+task warn_if_choice_unsaved {
+  run while preferences.is_unsaved
+  restart on preferences.pace, preferences.is_muted
+
+  warning = "Your changes couldn't be saved on this device."
   _ = await toasts.show_with_button(warning, "Very well", kind: :warning, duration: 0s)
 }
 

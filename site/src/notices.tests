@@ -126,3 +126,17 @@ test "with every notice up, in any window and however it's scrolled, those butto
     height = least_height + rng.below(most.1 - least_height)
   }
 }
+
+test "each change that can't be saved brings back the one notice, and a save takes it away" {
+  tab = open_game()
+  tab.set_storage_full(true)
+  for _ in 0..3 { tab.click(css("[aria-label^=Pace]")) }
+  expect tab.count(css(".toast"), showing: unsaved_choice) == 1
+  tab.click(each("Dismiss", "Very well"))
+  expect not tab.is_visible(unsaved_choice)
+  tab.click("Pace: Steady")
+  expect tab.is_visible(unsaved_choice) and tab.is_visible("Pace: Brisk")
+  tab.set_storage_full(false)
+  tab.click("Pace: Brisk")
+  expect not tab.is_visible(unsaved_choice)
+}

@@ -11,8 +11,10 @@ pub table Pace | label: Str | beat_ms: F64 {
 data Preferences { pace: Pace = :steady, is_muted: Bool = false }
 Preferences is Json
 
-live saved = storage.slot("preferences", Preferences {})
+// The page reports a save that fails, along with its other notices.
+live saved = storage.slot("preferences", Preferences {}, shows_notice: false)
 
+pub live is_unsaved = @saved.has_failed
 pub live pace = @saved.value.pace
 pub live is_muted = @saved.value.is_muted
 
