@@ -112,7 +112,14 @@ test "a small window opens on the hall, the memo and the button, and can show th
   expect_a_good_first_visit(visit_on(screen, each(1, 8, 20)), screen.size())
 }
 
-test "so does any window from the smallest sizes up, on any day" {
+test "a phone that's narrower still has nothing that pushes the button off its side" {
+  set_time_limit(120s)
+  tab = visit_on(:phone(320, 550), 8)
+  expect not tab.overflows_horizontally(css("html"))
+  expect_a_good_first_visit(tab, (320, 550))
+}
+
+test "any window from the smallest sizes up gives as good a first visit, on any day" {
   set_time_limit(120s)
 
   // These are upright phones, sideways phones, tablets, and narrow, short and large windows.

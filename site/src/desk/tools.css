@@ -1,5 +1,5 @@
 .tools { grid-area: tools; display: grid; grid-template: "pencil remarks clock" / auto 1fr auto; align-items: center; gap: 0 0.5rem; font-size: 0.85rem; }
-.pencil { grid-area: pencil; display: flex; align-items: center; }
+.pencil { grid-area: pencil; display: flex; flex-wrap: wrap; align-items: center; }
 .clock { grid-area: clock; display: flex; }
 .remarks { grid-area: remarks; display: flex; flex-wrap: wrap; justify-content: center; gap: 0 0.8em; line-height: 1; white-space: nowrap; }
 
