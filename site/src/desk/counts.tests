@@ -1,15 +1,21 @@
 // Whether the notes' counts can be read. What they say is in notes.tests.
-import test_tabs { BrowserTab, css }
-import ../playing { Screen, counts, visit_on }
+import test_tabs { BoundingBox, BrowserTab, css }
+import ../playing { Screen, counts, revisit_on, visit_on }
+import ../rules/conference
 
 with test_tabs
 
+fn middle(box: BoundingBox) -> F64 { box.x + box.width / 2.0 }
+
+// Before the first vote, each row has a count for every column.
 fn expect_clear_counts(tab: BrowserTab) {
+  columns = tab.bounding_boxes(css(".vote"))
   chart = tab.bounding_box(css(".chart"))
   boxes = tab.bounding_boxes(css(".count"))
   for index, box in boxes {
     expect chart.x <= box.x and box.x + box.width <= chart.x + chart.width
     expect not boxes[..index].any(it => it.overlaps(box))
+    expect (middle(box) - middle(columns[index % columns.size])).abs() < box.width / 4.0
   }
 
   expect not tab.overflows_horizontally(css(".count"))
@@ -24,4 +30,27 @@ test "on a short phone held sideways, the plenary's counts are clear, and beside
   tab.scroll_by(css(".hall"), 0.0, tab.bounding_box(css(".notes")).y)
   (notes, button) = (tab.bounding_box(css(".notes")), tab.bounding_box(css(".the-button")))
   expect notes.x + notes.width < button.x and notes.y < button.y < notes.y + notes.height
+}
+
+test "on any day and at any size, every count is whole, clear of the rest, and under its column" {
+  set_time_limit(120s)
+
+  // Day 1328 is the first with a motion that needs ten arms.
+  first = each(1, 4, 7, 10, 13, 16, 19)
+  tab = visit_on(:phone(360, 550), 1)
+  for number in [first, first + 1, if first == 19 { 1328 } else { first + 2 }] {
+    revisit_on(tab, number)
+    solution = conference.day(number).solution
+
+    // There's no room for a sketch beside the whole solution, so only a part gives all three rows.
+    for (marks, rows) in [(0, 2), (solution.size, 2), (solution.size - 1, 3)] {
+      beats = solution[..marks].map(it => "{it}").join(",")
+      tab.store(:local, "marks", `{"by_day":[[` + "{number},[{beats}]]]}")
+      expect tab.count(css(".count")) == rows * tab.count(css(".vote"))
+      for (width, height) in [(800, 280), (667, 320), (640, 280), (360, 550), (683, 650)] {
+        tab.resize(width, height)
+        expect_clear_counts(tab)
+      }
+    }
+  }
 }
