@@ -56,7 +56,7 @@ test "a tap on a nation's name shows its habits" {
 test "habits that reach down to the big button don't take its tap" {
   set_time_limit(120s)
   tab = visit_on(:phone(360, 550), 8)
-  tab.tap(css(".labels .lane", text: "Torporia"))
+  tab.tap(css(".labels .lane", text: "Lower Duvet"))
   (panel, button) = (tab.bounding_box(role(:tooltip)), tab.bounding_box(css(".the-button")))
   expect panel.y + panel.height > button.y + 4.0
   tab.finger_down(css(".the-button"), panel.x + panel.width / 2.0 - button.x, 2.0)
