@@ -30,6 +30,8 @@ always the big button, so use Enter on the others.
 - In a window that's up to 896 pixels wide, or more with larger type, the big button and the count
   of yawns stay at the foot while the rest scrolls. On a phone that's held sideways, they stay
   beside the hall, the notes or the agenda, whichever is scrolled to.
+- Every count in the notes is whole, and clear of its neighbors. Where two would touch, they move a
+  little off the middle of their columns.
 - Notices keep to the top left, and never cover the big button or the top buttons.
 
 ### The plan

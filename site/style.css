@@ -101,18 +101,20 @@ h2, h3 { font-family: var(--font-heading); }
 }
 
 /* On a phone held sideways, the controls stay beside whatever is scrolled to. The hall is as wide as
-   the window's height allows, once the masthead and the chair's words have had theirs. */
+   the window's height allows, once the masthead and the chair's words have had theirs. The
+   notes may be wider, to have room for their counts. */
 @media (orientation: landscape) and (height <= 32rem) {
   :root {
-    --hall-column: min((100dvh - 8rem) / 0.48, 100vw - 12.5rem);
+    --hall-width: calc((100dvh - 8rem) / 0.48);
+    --left-column: min(max(var(--hall-width), 30rem), 100vw - 12.5rem);
     --notices-top: 3.25rem;
-    --notices-width: calc(var(--hall-column) - 1rem);
+    --notices-width: calc(var(--left-column) - 1rem);
   }
   .page { padding: 0 0.5rem 1rem; }
   .masthead { padding: 0.2rem 0; }
   .masthead h1 { font-size: 1.1rem; }
   .conference {
-    grid-template: "hall controls" "notes controls" "tools controls" "agenda controls" / minmax(0, var(--hall-column)) minmax(11rem, 1fr);
+    grid-template: "hall controls" "notes controls" "tools controls" "agenda controls" / minmax(0, var(--left-column)) minmax(11rem, 1fr);
     gap: 0.5rem;
     min-height: 0;
   }

@@ -42,7 +42,13 @@ rect { fill: var(--fill); stroke: var(--edge, none); vector-effect: non-scaling-
 .mark.crossed_out { --graphite: var(--ridiculous); background: linear-gradient(to top right, #0000 42%, var(--graphite) 0 58%, #0000 0), linear-gradient(to top left, #0000 42%, var(--graphite) 0 58%, #0000 0); }
 .mark.crossed_out b { text-decoration: line-through; }
 
-.count { position: absolute; top: 50%; padding: 0.2em 0.4em; border-radius: 1em; translate: -50% -50%; }
+/* A row is shared out among its counts' places, and none gets less than its count needs. The spaces
+   before and after a count shrink equally, which centers it on its column until one has run out. */
+.chart .tally, .place { display: flex; align-items: center; min-height: 0; }
+.place { --beats: calc(var(--before) + var(--after)); flex: var(--beats); }
+.place::before { content: ""; flex: 0 var(--after) calc(100% * var(--before) / var(--beats)); }
+.place::after { content: ""; flex: 0 var(--before) calc(100% * var(--after) / var(--beats)); }
+.count { flex: none; margin-inline: 0.5px; padding: 0.2em 0.4em; border-radius: 1em; }
 .count.passes { background: var(--tone); color: #fff; }
 
 .legend { grid-column: 1 / -1; display: flex; flex-wrap: wrap; justify-content: end; gap: 0.3em 1.2em; padding-top: 0.35rem; color: var(--faded-ink); font-size: 0.92em; }
@@ -61,5 +67,8 @@ rect { fill: var(--fill); stroke: var(--edge, none); vector-effect: non-scaling-
   .labels > * { gap: 0.2rem; }
   .eyebrow { letter-spacing: 0; }
   .vote .item-number { width: 1rem; height: 1rem; font-size: 0.65rem; }
+}
+
+@media (max-width: 40rem), (orientation: landscape) and (height <= 32rem) {
   .count { padding-inline: 0.2em; }
 }

@@ -281,14 +281,22 @@ view Lane(delegate: Delegate) {
   </div>
 }
 
+// Each count has a place of its own, which reaches halfway to its neighbors or to the chart's edge.
 view Tallies(votes: [Vote]) {
-  for vote in votes key vote.item.beat {
-    <span
-      class="count {wording.tone(vote.item.motion.phrase.worth)}"
-      class.passes={vote.is_passed}
-      style.left="{percent(F64(vote.item.beat) + 0.5)}%"
-    >
-      "{vote.arms}/{vote.item.needs}"
+  live middles = votes.map(vote => F64(vote.item.beat) + 0.5)
+
+  for index, vote in votes key vote.item.beat {
+    middle = @middles[index]
+    before = if index == 0 { middle } else { (middle - @middles[index - 1]) / 2.0 }
+    after =
+      @middles.get(index + 1).map(next => (next - middle) / 2.0) else (F64(@day.length()) - middle)
+    <span class="place" style.--before={before} style.--after={after}>
+      <span
+        class="count {wording.tone(vote.item.motion.phrase.worth)}"
+        class.passes={vote.is_passed}
+      >
+        "{vote.arms}/{vote.item.needs}"
+      </span>
     </span>
   }
 }
