@@ -120,3 +120,15 @@ pub fn choose_day(tab: BrowserTab, number: Int) {
 pub fn counts(tab: BrowserTab, row: Str) -> Text { tab.texts(css(".{row} .count")).join(" ") }
 
 pub fn plan_worth(tab: BrowserTab) -> Text? { tab.texts(css(".plan-worth")).first() }
+
+// Moves the mouse to the middle of that beat on the chart of a day that's `length` beats long.
+pub fn point_at_beat(tab: BrowserTab, beat: Int, length: Int) {
+  width = tab.bounding_box(css(".chart")).width
+  tab.point_at(css(".chart"), width * (F64(beat) + 0.5) / F64(length), 30.0)
+}
+
+pub fn click_beat(tab: BrowserTab, beat: Int, length: Int) {
+  point_at_beat(tab, beat, length)
+  tab.pointer_down()
+  tab.pointer_up()
+}

@@ -1,10 +1,12 @@
 import test_tabs { css }
 import ../playing {
-  begin, choose_day, marks_shown, open_game, open_game_after, open_game_on, pencil, play,
-  read_treaty, sketch, sketch_beat, wait_beats,
+  begin, choose_day, click_beat, plan_worth, marks_shown, open_game, open_game_after, open_game_on,
+  pencil, play, read_treaty, sketch, sketch_beat, wait_beats,
 }
 
 with test_tabs
+
+const first_days_beats = 29
 
 type Way = mouse | key | button
 
@@ -23,6 +25,36 @@ test "a click on the chart, Y and the button each pencil in a mark, and rub it o
 
     expect marks_shown(tab) == shown
   }
+}
+
+test "a click rubs out a missed mark, and one on an unmarked past beat changes nothing" {
+  set_time_limit(120s)
+  tab = open_game()
+  pencil(tab, [6, 21])
+  play(tab, [], 12)
+  tab.press("p")
+  click_beat(tab, 9, first_days_beats)
+  expect marks_shown(tab) == "6 21"
+  click_beat(tab, 6, first_days_beats)
+  expect marks_shown(tab) == "21" and plan_worth(tab) == "The plan is worth +2 of 5"
+  tab.click("Back")
+  expect sketch_beat(tab) == 0
+  tab.reload()
+  expect marks_shown(tab) == "21"
+}
+
+test "a click rubs out a used mark, and doesn't take back its yawn" {
+  set_time_limit(120s)
+  tab = open_game()
+  pencil(tab, [6, 21])
+  play(tab, [6], 12)
+  tab.press("p")
+  click_beat(tab, 6, first_days_beats)
+  expect marks_shown(tab) == "21" and tab.is_visible("1 yawn left")
+  expect tab.texts(css(".outcome")) == ["Passed with 3 arms"]
+  expect plan_worth(tab) == "The plan is worth +5 of 5"
+  tab.click("Back")
+  expect sketch_beat(tab) == 4
 }
 
 test "a tap or a right click on the chart only moves the sketch" {
