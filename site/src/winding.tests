@@ -2,8 +2,8 @@ import json
 import random
 import test_tabs { BrowserTab, css, role }
 import ./playing {
-  begin, counts, marks_shown, open_game, open_game_on, pencil, plan_worth, play, read_treaty,
-  settle, sketch, sketch_beat, wait_beats,
+  begin, click_beat, counts, marks_shown, open_game, open_game_on, pencil, plan_worth, play,
+  read_treaty, settle, sketch, sketch_beat, wait_beats,
 }
 import ./rules/conference
 import ./rules/diary
@@ -175,7 +175,7 @@ test "a last vote that's skipped to or past is in the treaty, and saved or said 
   expect tab.stored(:local, "diary") == if is_full { none } else { some(`{"best_yawns":[[6]]}`) }
 }
 
-type Move = mark_ahead | run | yawn | back | skip
+type Move = mark_ahead | run | yawn | back | skip | click_nearby | click_a_mark
 
 // The ticket's words, on bare numbers. The page is in recess between moves.
 data Model { now: Int = 0, yawns: List<Int> = [], marks: List<Int> = [], best: Int? = none }
@@ -190,6 +190,15 @@ fn Model.plan(self, allowance: Int) -> List<Int> {
   beats
 }
 
+fn Model.pencil(edit self, beat: Int, allowance: Int) {
+  plan = @plan(allowance)
+  if @marks.has(beat) {
+    @marks.retain(it => it != beat)
+  } else if beat >= @now and plan.size < allowance and plan.all(it => (it - beat).abs() > 1) {
+    @marks.push(beat)
+  }
+}
+
 fn Model.make(edit self, move: Move, beats: Int, day: sitting.Day, tab: BrowserTab) {
   plan = @plan(day.allowance())
   match move {
@@ -197,11 +206,14 @@ fn Model.make(edit self, move: Move, beats: Int, day: sitting.Day, tab: BrowserT
       beat = min(@now + beats, day.length() - 1)
       pencil(tab, [beat])
       sketch(tab, @now)
-      if @marks.has(beat) {
-        @marks.retain(it => it != beat)
-      } else if plan.size < day.allowance() and plan.all(it => (it - beat).abs() > 1) {
-        @marks.push(beat)
-      }
+      @pencil(beat, day.allowance())
+    }
+    :click_nearby | :click_a_mark => {
+      nearby = (@now + beats - 3).clamp(0, day.length() - 1)
+      beat = if move == :click_a_mark { @marks.get(beats % 3) else nearby } else { nearby }
+      click_beat(tab, beat, day.length())
+      tab.hover("Hint")
+      @pencil(beat, day.allowance())
     }
     :run => {
       tab.press("space")
@@ -226,16 +238,14 @@ fn Model.make(edit self, move: Move, beats: Int, day: sitting.Day, tab: BrowserT
   }
 }
 
-test "after any run of moves, the page shows an unbroken sitting, and the treaty has the best" {
-  set_time_limit(120s)
-  (number, seed) = (each(1, 4, 6), each(1, 2))
+fn compare_with_the_model(number: Int, seed: Int, moves: [Move]) {
   day = conference.day(number)
   tab = open_game_on(number)
   tab.press("space")
   tab.press("p")
   var model = Model {}, rng = random.new(10 * number + seed)
   for _ in 0..40 {
-    move = if model.now == day.length() { Move.back } else { Move.all[rng.below(Move.all.size)] }
+    move = if model.now == day.length() { Move.back } else { moves[rng.below(moves.size)] }
     model.make(move, rng.below(7), day, tab)
 
     unbroken = sitting.replay(day, model.yawns)
@@ -264,4 +274,17 @@ test "after any run of moves, the page shows an unbroken sitting, and the treaty
     saved = json.decode<diary.Diary>(tab.stored(:local, "diary") else "")
     expect saved.best_yawns.get(number - 1).map(it => sitting.replay(day, it).worth()) == model.best
   }
+}
+
+test "after any run of moves, the page shows an unbroken sitting, and the treaty has the best" {
+  set_time_limit(120s)
+  compare_with_the_model(each(1, 4, 6), each(1, 2), [:mark_ahead, :run, :yawn, :back, :skip])
+}
+
+// Clicks need Chromium, which is slower, so they have runs of their own.
+test "in any run of moves, a click changes just the mark in its own beat, and no yawn" {
+  set_time_limit(120s)
+  compare_with_the_model(each(1, 4, 6), 3, [
+    :mark_ahead, :run, :run, :yawn, :back, :click_nearby, :click_nearby, :click_a_mark,
+  ])
 }

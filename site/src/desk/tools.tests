@@ -1,7 +1,7 @@
 import test_tabs { css }
 import ../playing {
-  begin, choose_day, click_beat, plan_worth, marks_shown, open_game, open_game_after, open_game_on,
-  pencil, play, read_treaty, sketch, sketch_beat, wait_beats,
+  begin, choose_day, click_beat, point_at_beat, plan_worth, marks_shown, open_game, open_game_after,
+  open_game_on, pencil, play, read_treaty, sketch, sketch_beat, wait_beats,
 }
 
 with test_tabs
@@ -55,6 +55,39 @@ test "a click rubs out a used mark, and doesn't take back its yawn" {
   expect plan_worth(tab) == "The plan is worth +5 of 5"
   tab.click("Back")
   expect sketch_beat(tab) == 4
+}
+
+test "a click goes by the pointer, to the very edge of a beat, wherever a key puts the sketch" {
+  set_time_limit(120s)
+  tab = open_game()
+  beat_width = tab.bounding_box(css(".chart")).width / F64(first_days_beats)
+  for beat in 1..first_days_beats by 3 {
+    for (x, shown) in [(0.1, "{beat}"), (beat_width - 0.1, "")] {
+      tab.point_at(css(".chart"), beat_width * F64(beat) + x, 30.0)
+      tab.pointer_down()
+      tab.press("left")
+      tab.pointer_up()
+      expect marks_shown(tab) == shown
+    }
+  }
+}
+
+test "a press that's let go off the chart changes no mark" {
+  set_time_limit(120s)
+  tab = open_game()
+  chart = tab.bounding_box(css(".chart"))
+  for (x, y) in [
+    (-9.0, 30.0),
+    (chart.width + 9.0, 30.0),
+    (99.0, -9.0),
+    (99.0, chart.height + 9.0),
+  ] {
+    point_at_beat(tab, 14, first_days_beats)
+    tab.pointer_down()
+    tab.point_at(css(".chart"), x, y)
+    tab.pointer_up()
+    expect marks_shown(tab) == ""
+  }
 }
 
 test "a tap or a right click on the chart only moves the sketch" {
