@@ -36,10 +36,12 @@ always the big button, so use Enter on the others.
 
 ### The plan
 
-- In the briefing or a recess, a mouse click on the chart, Y or "Pencil in" puts a mark at the
-  sketch's beat, or rubs out the one that's there. "Rub out all" clears the day's marks. A tap on
-  the chart only moves the sketch, as do the two arrow buttons. A mark never yawns for you.
-- A pen's taps and drags do just what a finger's would. One that only hovers doesn't move the sketch.
+- In the briefing or a recess, Y or "Pencil in" puts a mark at the sketch's beat, or rubs out the
+  one that's there. "Rub out all" clears the day's marks. A mark never yawns for you.
+- A mouse click on the chart does the same in the beat that's clicked. In a past beat it only rubs
+  out a mark, missed or used, and that never takes back a yawn.
+- A tap on the chart only moves the sketch, as do the two arrow buttons. A pen's taps and drags do
+  just what a finger's would, and one that only hovers doesn't move the sketch.
 - The plan is your released yawns, and then each mark from the present beat on, in order. A mark
   that you couldn't use, for want of a yawn or because it directly follows one, is crossed out. Used
   and missed marks fade. The plan ignores all three kinds.
@@ -229,8 +231,9 @@ No rule rests on a check at run time. Nobody has listened to the sounds.
   a change to a day, a nation or the generator would change the treaties that people have saved.
 - Back does nothing in the briefing. B works in the minutes too. A Skip that does nothing doesn't
   stop a running clock either. After a move, the sketch starts again from the present beat.
-- The sketch never goes behind the present beat, so a click there pencils in the present one. To rub
-  out a faded mark, go back to it or rub out all, which also needs the clock to be stopped.
+- The sketch never goes behind the present beat. So to rub out a faded mark without a mouse, go back
+  to it or rub out all, which also needs the clock to be stopped.
+- A click is in the beat where the mouse is let go. If that's off the chart, it changes no mark.
 - A refusal is shown under the notes until the sketch moves or a mark is made or rubbed out. Marks
   that can't be saved last until the page is closed.
 

@@ -49,15 +49,22 @@ pub fn move_sketch(beats: Int) { sketch_at(@trial_beat + beats) }
 // Only a mouse points without touching. A pen can hover too, but it's treated as a finger.
 fn is_mouse(event: PointerEvent) -> Bool { not event.touch and not event.pen }
 
-// Whether the latest pointer on the notes was a mouse. Not every browser's click says so, and when
-// a pen leaves, Chromium reports that a mouse has left too.
+// Whether the latest pointer on the notes was a mouse. A pointer that leaves can't be asked, since
+// Chromium reports that a mouse has left whenever a pen does.
 var is_by_mouse = false
 var is_pressed = false
 
+// The beat in which a mouse was just let go. A click's own position is rounded, which can put it in
+// another beat, and not every browser's click says whether it came from a mouse.
+var clicked: Int? = none
+
+fn beat_at(event: PointerEvent) -> Int? {
+  (event.x / event.width * F64(@day.length())).floor().to_int()
+}
+
 fn point_at(event: PointerEvent) {
   @is_by_mouse = is_mouse(event)
-  if not @is_by_mouse and not @is_pressed { return }
-  if (event.x / event.width * F64(@day.length())).floor().to_int() is some(beat) { sketch_at(beat) }
+  if (@is_by_mouse or @is_pressed) and beat_at(event) is some(beat) { sketch_at(beat) }
 }
 
 fn press_at(event: PointerEvent) {
@@ -65,14 +72,23 @@ fn press_at(event: PointerEvent) {
   point_at(event)
 }
 
-pub fn pencil_in() {
+fn let_go_at(event: PointerEvent) {
+  @is_pressed = false
+  is_on_chart = 0.0 <= event.x < event.width and 0.0 <= event.y < event.height
+  @clicked = if is_mouse(event) and is_on_chart { beat_at(event) } else { none }
+}
+
+pub fn pencil_in() { pencil_at(@trial_beat) }
+
+// Any mark can be rubbed out, but none is made in a beat that has gone by.
+fn pencil_at(beat: Int) {
   if not game.can_pencil { return }
-  if game.plan.marks.has(@trial_beat) {
+  if game.plan.marks.has(beat) {
     @refused = none
-    marks.rub_out(game.number, @trial_beat)
-  } else {
-    @refused = game.plan.refusal(@trial_beat)
-    if @refused is none { marks.add(game.number, @trial_beat) }
+    marks.rub_out(game.number, beat)
+  } else if beat >= @now {
+    @refused = game.plan.refusal(beat)
+    if @refused is none { marks.add(game.number, beat) }
   }
 }
 
@@ -101,9 +117,9 @@ pub view Notes() {
       class="chart"
       role="presentation"
       on.pointerdown={press_at(event)}
-      on.click={if @is_by_mouse { pencil_in() }}
+      on.click={if @clicked.take() is some(beat) { pencil_at(beat) }}
       on.pointermove={point_at(event)}
-      on.pointerup={@is_pressed = false}
+      on.pointerup={let_go_at(event)}
       on.pointercancel={@is_pressed = false}
       on.pointerleave={if @is_by_mouse { point(none) }}
     >

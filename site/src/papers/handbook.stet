@@ -36,8 +36,9 @@ pub view Handbook() {
     <p>
       <b>"Pencil in a plan. "</b>
       "In the briefing or a recess, click the chart, press Y or use “Pencil in” to mark the sketch's "
-      "beat, and do it again to rub the mark out. A tap only moves the sketch, and the arrows under "
-      "the notes move it a beat at a time. Each day keeps its marks until you rub them out."
+      "beat, and do it again to rub the mark out. A click rubs out a faded mark too. A tap only moves "
+      "the sketch, and the arrows under the notes move it a beat at a time. Each day keeps its marks "
+      "until you rub them out."
     </p>
     <p>
       "Your plan is the yawns you've released, and then the marks to come. The notes draw it in gray "
