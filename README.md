@@ -147,6 +147,11 @@ These are proved too:
   reaffirmed or not.
 - The file that's taken home has the same chapters, articles, numbers and notes as the fair copy.
   That's only tested, with both compared to a plain model over 60 days of good and bad yawns.
+- A pen's taps do just what a finger's would. That's only tested, by giving both the same random
+  taps and drags (test/pen.py).
+- No notice ever keeps you from pressing the big button. That's only tested, with all three of the
+  page's notices up, in random windows and scroll positions.
+- A click on the chart changes no mark but the one in the beat that's clicked. That's only tested.
 
 ### Where the proofs stop
 
@@ -176,12 +181,13 @@ These are only tested:
   frames. The three `tested claim`s in site/src/game.stet are checked after each event of a page
   test.
 - Pencilling by mouse, key or button, which reason a refusal gives, and which marks fade. Random
-  runs of marks, yawns, Back and Skip compare the page and the diary with a plain model.
+  runs of marks, clicks, yawns, Back and Skip compare the page and the diary with a plain model.
 - Keeping the marks: for each day, in two tabs, and with storage that's full or unreadable.
 - Which sound plays in which beat, through the first day and for amendments, and that none does with
   the sound off, or during Back or Skip.
-- The controls, the sketch and the habits by mouse, keys or finger, and the fit on a phone that's
-  held upright or sideways.
+- The controls, the sketch and the habits by mouse, keys, finger or pen.
+- The fit, in random windows from the smallest sizes up and with larger type, and that the counts
+  are clear on the first 20 days. Phones and pens are emulated.
 - Saving: that it happens at the last vote, storage that's full, erased or unreadable, two tabs at
   once, the notices, and that a day without a yawn adds nothing to the treaty.
 
@@ -240,7 +246,8 @@ No rule rests on a check at run time. Nobody has listened to the sounds.
 ## The code
 
 In site/src, game.stet has the state and the clock. hall/ is the picture, desk/ has the agenda, the
-notes, the tools under them and the controls, and papers/ has the dialogs.
+notes, the tools under them and the controls, and papers/ has the dialogs. The scripts in test/
+drive Chromium themselves, since Stet's page tests have no pen and can't enlarge the type.
 
 The page uses Stet's look, icons, dialog, tabs, toasts, tooltips, floating, shortcuts, data_table
 and diff_view. The notes aren't a data_table, since they're a chart on a time axis, with nothing to
