@@ -29,7 +29,7 @@ kbd { border-radius: 4px; color: inherit; }
 .extras button[aria-pressed="true"] { background: var(--paper); color: var(--ink); }
 .extras { display: flex; flex-wrap: wrap; align-items: center; justify-content: space-between; }
 
-@media (width <= 56rem) and ((orientation: portrait) or (height > 32rem)) {
+@media screen and (width <= 56rem) and ((orientation: portrait) or (height > 32rem)) {
   .dock { position: fixed; inset: auto 0 0; z-index: 1; align-content: start; height: var(--dock); padding: 0.5rem 0.5rem 0; background: var(--night); box-shadow: 0 -1px 0 #ffffff2e; }
 }
 
