@@ -1,8 +1,8 @@
 import random
 import test_tabs { BrowserTab, css }
 import ./playing {
-  Screen, revisit_on, visit_on, begin, marks_shown, open_game, open_game_after, open_game_on,
-  open_phone, plan_worth, play, settle, sketch_beat, wait_beats,
+  Screen, begin, marks_shown, open_game, plan_worth, play, revisit, settle, sketch_beat,
+  store_marks, wait_beats,
 }
 
 with test_tabs
@@ -56,7 +56,7 @@ test "restarting in the middle of a yawn puts everything back" {
 }
 
 test "a delegate who stretches with both arms is drawn and counted with both" {
-  tab = open_game_after("[[]]")
+  tab = open_game(day: 2)
   play(tab, [4], 14)
   expect tab.texts(css(".place-card.stretching")) == ["Lethargia"]
   expect tab.count(css(".arm.raised")) == 2
@@ -64,7 +64,7 @@ test "a delegate who stretches with both arms is drawn and counted with both" {
 }
 
 test "a newspaper blocks its reader's line of sight until it's lowered" {
-  tab = open_game_after("[[],[],[],[]]")
+  tab = open_game(day: 5)
   play(tab, [4], 6)
   expect tab.count(css("[data-nation=dozania] .newspaper")) == 1
   expect tab.count(css(".sightline")) == 8 and tab.count(css(".sightline.blocked")) == 1
@@ -75,7 +75,7 @@ test "a newspaper blocks its reader's line of sight until it's lowered" {
 
 test "the fullest day keeps its button in the window of a phone and of a small laptop" {
   set_time_limit(120s)
-  tab = open_game_after("[[],[],[],[],[],[],[]]")
+  tab = open_game(day: 8)
   for (width, height) in [(360, 760), (1280, 660)] {
     tab.resize(width, height)
     button = tab.bounding_box(css(".the-button"))
@@ -109,12 +109,12 @@ fn expect_a_good_first_visit(tab: BrowserTab, size: (Int, Int)) {
 test "a small window opens on the hall, the memo and the button, and can show the chart with it" {
   set_time_limit(120s)
   screen = each(Screen.phone(360, 550), :phone(360, 560), :phone(375, 553), :desktop(683, 650))
-  expect_a_good_first_visit(visit_on(screen, each(1, 8, 20)), screen.size())
+  expect_a_good_first_visit(open_game(day: each(1, 8, 20), screen: screen), screen.size())
 }
 
 test "a phone that's narrower still has nothing that pushes the button off its side" {
   set_time_limit(120s)
-  tab = visit_on(:phone(320, 550), 8)
+  tab = open_game(day: 8, screen: :phone(320, 550))
   expect not tab.overflows_horizontally(css("html"))
   expect_a_good_first_visit(tab, (320, 550))
 }
@@ -132,20 +132,20 @@ test "any window from the smallest sizes up gives as good a first visit, on any 
     (:desktop(900, 660), (2000, 1200)),
   )
   var rng = random.new(least.size().0 + least.size().1)
-  tab = visit_on(least, 8)
+  tab = open_game(day: 8, screen: least)
   expect_a_good_first_visit(tab, least.size())
   for _ in 0..10 {
     (width, height) = least.size()
     size = (width + rng.below(most.0 - width), height + rng.below(most.1 - height))
     tab.resize(size.0, size.1)
-    revisit_on(tab, 1 + rng.below(20))
+    revisit(tab, 1 + rng.below(20))
     expect_a_good_first_visit(tab, size)
   }
 }
 
 test "a phone that's held sideways shows the whole hall and the button" {
   set_time_limit(120s)
-  tab = open_game_after(each("[]", "[[],[],[],[],[],[],[]]"))
+  tab = open_game(day: each(1, 8))
   tab.resize(844, 390)
   expect is_in_window(tab, ".hall", 844, 390) and is_in_window(tab, ".the-button", 844, 390)
 }
@@ -154,10 +154,7 @@ test "on any phone held sideways, the button is in view with the hall, and with 
   set_time_limit(120s)
 
   // The eighth day has the longest agenda, and the tenth has the most nations.
-  number = each(1, 5, 8, 10)
-  tab = open_phone(844, 390)
-  tab.store(:local, "diary", `{"best_yawns":[` + List.filled(number - 1, "[]").join(",") + "]}")
-  tab.reload()
+  tab = open_game(day: each(1, 5, 8, 10), screen: :phone(844, 390))
   for (width, height) in [(667, 375), (740, 360), (844, 340), (844, 390), (932, 430)] {
     tab.resize(width, height)
     tab.scroll_by(css(".the-button"), 0.0, -2000.0)
@@ -178,15 +175,14 @@ test "on any phone held sideways, the button is in view with the hall, and with 
 
 // Gives the plenary three marks, and has a fourth refused.
 fn fill_the_notes(tab: BrowserTab) {
-  tab.store(:local, "marks", `{"by_day":[[8,[4,21,45]]]}`)
+  store_marks(tab, 8, [4, 21, 45])
   tab.press("y")
   expect plan_worth(tab) is not none and tab.is_visible("No yawns left to pencil in.")
 }
 
 test "the plenary with three marks fits a laptop, and nothing moves as they're made" {
   set_time_limit(120s)
-  tab = open_game_on(8)
-  tab.resize(1280, 800)
+  tab = open_game(day: 8, screen: :desktop(1280, 800))
   parts = css(".hall, .notes, .chart, .chart .lane, .tools button, .controls")
   before = tab.bounding_boxes(parts)
   fill_the_notes(tab)
@@ -196,16 +192,9 @@ test "the plenary with three marks fits a laptop, and nothing moves as they're m
     == tab.bounding_boxes(css(".chart .tally")).map(it => it.y)
 }
 
-fn open_plenary_on_phone(width: Int, height: Int) -> BrowserTab {
-  tab = open_phone(width, height)
-  tab.store(:local, "diary", `{"best_yawns":[[],[],[],[],[],[],[]]}`)
-  tab.reload()
-  tab
-}
-
 test "with a plan, a phone has the hall and the button on its first screen, and the tools near the notes" {
   set_time_limit(120s)
-  tab = open_plenary_on_phone(390, 800)
+  tab = open_game(day: 8, screen: :phone(390, 800))
   fill_the_notes(tab)
   for (width, height) in [
     (360, 740), (360, 800), (390, 690), (390, 800), (430, 800), (667, 375), (844, 390),
@@ -224,7 +213,7 @@ test "with a plan, a phone has the hall and the button on its first screen, and 
 test "the plenary's plan can be pencilled in by taps alone, upright or sideways" {
   set_time_limit(120s)
   (width, height) = each((390, 800), (844, 390))
-  tab = open_plenary_on_phone(width, height)
+  tab = open_game(day: 8, screen: :phone(width, height))
   for (beat, column) in [(4, 1), (21, 3), (45, 6)] {
     before = marks_shown(tab)
     tab.tap(css(".vote .item-number", text: "{column}"))
@@ -242,5 +231,5 @@ test "the plenary's plan can be pencilled in by taps alone, upright or sideways"
 
 test "no run of random clicks and keys breaks the page" {
   set_time_limit(120s)
-  open_game_after("[[6,21],[4],[],[5,15,30]]").run_random_steps(80)
+  open_game(after: [(1, [6, 21]), (2, [4]), (4, [5, 15, 30])]).run_random_steps(80)
 }

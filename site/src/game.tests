@@ -1,5 +1,5 @@
 import test_tabs { css, wait }
-import ./playing { begin, open_game, open_game_after, play, read_treaty, settle, wait_beats }
+import ./playing { begin, open_game, play, read_treaty, settle, wait_beats }
 
 with test_tabs
 
@@ -145,7 +145,7 @@ test "however a day is left after its last vote, it's in the treaty, and saved o
   // The second day's last vote is in beat 36, and it adjourns in beat 39.
   (exit, beat, is_full) = (each(Exit.all), each(36, 38), each(false, true))
   won: List<Text> = ["Grain shall be shared in a famine.", "Lighthouses shall be kept lit."]
-  tab = open_game_after("[[]]")
+  tab = open_game(day: 2)
   tab.set_storage_full(is_full)
   play(tab, [4], beat)
   expect tab.screen().contains("couldn't be saved") == is_full

@@ -1,6 +1,6 @@
 import random
 import test_tabs { BrowserTab, becomes_true, css, wait }
-import ./playing { Screen, open_game, play, sketch_beat, visit_on }
+import ./playing { Screen, open_game, play, sketch_beat, store_marks }
 
 with test_tabs
 
@@ -8,15 +8,8 @@ const afresh = "Your earlier treaty couldn't be read, so the conference starts a
 const unsaved_choice = "Your changes couldn't be saved on this device."
 const cut_short = `{"best_yawns":[[6,21],[4,2`
 
-fn open_with_diary(text: Str?) -> BrowserTab {
-  tab = open_game()
-  tab.store(:local, "diary", text)
-  tab.reload()
-  tab
-}
-
 test "a diary that can't be read is reported until a day is saved, and is then set aside" {
-  tab = open_with_diary(cut_short)
+  tab = open_game(stored: [("diary", cut_short)])
   expect tab.is_visible("Agenda for day 1") and tab.is_visible(afresh)
   play(tab, [6, 21], 25)
   expect tab.is_visible(afresh) and tab.stored(:local, "diary") == cut_short
@@ -36,14 +29,15 @@ test "the page says so just when it has a diary that it can't read" {
     (`{"best_yawns":[]}`, true),
     (`{"best_yawns":[[6,21]]}`, true),
   )
-  tab = open_with_diary(text)
+  tab = open_game(stored: [("diary", text)])
   wait(1m)
   expect tab.is_visible(afresh) == not is_readable
-  expect not open_with_diary(none).is_visible(afresh)
+  tab.store(:local, "diary", none)
+  expect not open_game().is_visible(afresh)
 }
 
 test "the notice outlasts a restart and a save that fails, and stays away once it's dismissed" {
-  tab = open_with_diary(cut_short)
+  tab = open_game(stored: [("diary", cut_short)])
   tab.set_storage_full(true)
   play(tab, [6], 29)
   tab.click("Try again")
@@ -66,7 +60,8 @@ fn expect_the_buttons_clear(tab: BrowserTab) {
 
 test "a sound or a pace that can't be saved is reported, and the big button still takes its tap" {
   set_time_limit(120s)
-  tab = visit_on(each(:phone(390, 664), :phone(360, 560), :phone(360, 720)), 8)
+  screen = each(Screen.phone(390, 664), :phone(360, 560), :phone(360, 720))
+  tab = open_game(day: 8, screen: screen)
   tab.tap("Turn the sound on")
   tab.set_storage_full(true)
   tab.tap("Begin the sitting")
@@ -83,10 +78,8 @@ test "a sound or a pace that can't be saved is reported, and the big button stil
 
 test "on a narrow phone, neither one notice nor two cover the top buttons or the big one" {
   set_time_limit(120s)
-  tab = visit_on(each(:phone(360, 720), :phone(360, 560)), 1)
-  tab.tap("Turn the sound on")
-  tab.store(:local, "diary", cut_short)
-  tab.reload()
+  screen = each(Screen.phone(360, 720), :phone(360, 560))
+  tab = open_game(screen: screen, stored: [("diary", cut_short)], is_muted: false)
   expect tab.is_visible(afresh)
   expect_the_buttons_clear(tab)
   tab.set_storage_full(true)
@@ -102,10 +95,8 @@ test "with every notice up, in any window and however it's scrolled, those butto
     (:phone(640, 280), (1100, 520)),
     (:desktop(500, 550), (1500, 900)),
   )
-  tab = visit_on(least, 1)
-  tab.store(:local, "marks", `{"by_day":[[1,[28]]]}`)
-  tab.store(:local, "diary", cut_short)
-  tab.reload()
+  tab = open_game(screen: least, stored: [("diary", cut_short)])
+  store_marks(tab, 1, [28])
   tab.set_storage_full(true)
 
   // Skip stops at the first day's last vote.

@@ -1,33 +1,7 @@
 // Steps that the page tests share.
-import test_tabs { BrowserTab, css, open_blank_tab, open_tab, wait }
+import test_tabs { BrowserTab, css, open_blank_tab, wait }
 
-// The sound is off, which lets a test stay in the simulated browser.
-pub fn open_game() -> BrowserTab {
-  tab = open_tab("/")
-  tab.set_frame_rate(8)
-  tab.store(:local, "preferences", `{"is_muted":true}`)
-  tab
-}
-
-// A touch screen gets larger buttons.
-pub fn open_phone(width: Int, height: Int) -> BrowserTab {
-  tab = open_blank_tab()
-  tab.add_touch_screen()
-  tab.resize(width, height)
-  tab.store(:local, "preferences", `{"is_muted":true}`)
-  tab.visit("/")
-  tab
-}
-
-// Opens the page for someone who has finished some days. `best_yawns` is a list of lists, in JSON.
-pub fn open_game_after(best_yawns: Str) -> BrowserTab {
-  tab = open_game()
-  tab.store(:local, "diary", `{"best_yawns":` + best_yawns + "}")
-  tab.reload()
-  tab
-}
-
-// A phone has a touch screen, and a desktop window has a mouse.
+// A window's width and height. A phone has a touch screen, which gets larger buttons.
 pub type Screen = phone(Int, Int) | desktop(Int, Int)
 
 pub fn Screen.size(self) -> (Int, Int) {
@@ -36,27 +10,57 @@ pub fn Screen.size(self) -> (Int, Int) {
   }
 }
 
-// A fresh visit on that day, in a window that has its size from the start.
-pub fn visit_on(screen: Screen, number: Int) -> BrowserTab {
-  (width, height) = screen.size()
+// A day's number, and the beats of its yawns.
+pub type Attempt = (Int, List<Int>)
+
+// Opens the page in a new tab, which shares its storage with the test's other tabs.
+// - It opens on `day`, or else on the day after the last attempt in `after`. The earlier days that
+//   `after` doesn't name were sat without a yawn. On day 1 no diary is stored.
+// - `stored` has keys and texts to put in storage as they are, such as a diary that's damaged.
+// - The sound is off unless `is_muted` is false, which lets a test stay in the simulated browser.
+pub fn open_game(
+  day: Int? = none,
+  after: [Attempt] = [],
+  screen: Screen? = none,
+  stored: [(Str, Str)] = [],
+  is_muted: Bool = true,
+) -> BrowserTab {
   tab = open_blank_tab()
-  if screen is :phone(_, _) { tab.add_touch_screen() }
-  tab.resize(width, height)
+  if screen is some(window) {
+    (width, height) = window.size()
+    if window is :phone(_, _) { tab.add_touch_screen() }
+    tab.resize(width, height)
+  }
+
+  // Every frame has to be run, so few of them make a wait quick.
   tab.set_frame_rate(8)
-  tab.store(:local, "preferences", `{"is_muted":true}`)
-  revisit_on(tab, number)
+  if is_muted { tab.store(:local, "preferences", `{"is_muted":true}`) }
+  number = day else (1 + (after.map(it => it.0).max() else 0))
+  if number > 1 { store_diary(tab, number, after) }
+  for (key, text) in stored { tab.store(:local, key, text) }
+  tab.visit("/")
   tab
 }
 
-// The new address makes it a fresh visit, where a reload would go back to the old scroll position.
-pub fn revisit_on(tab: BrowserTab, number: Int) {
-  tab.store(:local, "diary", `{"best_yawns":[` + List.filled(number - 1, "[]").join(",") + "]}")
+// Comes back on that day, in the same tab. The new address makes it a fresh visit, where a reload
+// would go back to the old scroll position.
+pub fn revisit(tab: BrowserTab, day: Int) {
+  store_diary(tab, day, [])
   tab.visit(if tab.address() == "/" { "/?again" } else { "/" })
 }
 
-// Opens the page on that day, for someone who has sat through the earlier ones without a yawn.
-pub fn open_game_on(number: Int) -> BrowserTab {
-  open_game_after("[{List.filled(number - 1, "[]").join(",")}]")
+// Saves are written out by hand, so that the tests notice if the page's format changes.
+fn json_list(beats: [Int]) -> Text { "[{beats.map(it => "{it}").join(",")}]" }
+
+fn store_diary(tab: BrowserTab, next_day: Int, attempts: [Attempt]) {
+  var days = List.filled(next_day - 1, json_list([]))
+  for (day, yawns) in attempts { days[day - 1] = json_list(yawns) }
+  tab.store(:local, "diary", `{"best_yawns":[` + days.join(",") + "]}")
+}
+
+// Leaves these as the only marks, without pressing anything.
+pub fn store_marks(tab: BrowserTab, day: Int, beats: [Int]) {
+  tab.store(:local, "marks", `{"by_day":[[` + "{day},{json_list(beats)}]]}")
 }
 
 // This waits out the hush, and leaves the clock in the middle of a beat, well clear of its edges.

@@ -1,5 +1,5 @@
 import test_tabs { BrowserTab, css }
-import ./playing { begin, open_game, open_game_on, pencil, play, wait_beats }
+import ./playing { begin, open_game, pencil, play, wait_beats }
 
 // Notes down each sound by what it's like. Notes that are struck are told apart by their tune.
 shared type Ear { heard: List<Text> = [], last_strike: F64 = 0.0 }
@@ -45,14 +45,8 @@ fn listen(tab: BrowserTab, yawns: [Int]) -> List<Text> {
   lines
 }
 
-fn open_with_sound() -> BrowserTab {
-  tab = open_game()
-  tab.click("Turn the sound on")
-  tab
-}
-
 test "each yawn is heard as it starts, and a useful motion that passes gets the rising tune" {
-  expect listen(open_with_sound(), [6, 21]) == [
+  expect listen(open_game(is_muted: false), [6, 21]) == [
     "0: gavel",
     "6: clerk",
     "8: Kipland, Dozania",
@@ -67,12 +61,12 @@ test "each yawn is heard as it starts, and a useful motion that passes gets the 
 }
 
 test "a ridiculous motion that passes gets the falling tune, and one that fails gets none" {
-  expect listen(open_with_sound(), [3, 14]).filter(it => it.contains("gavel"))
+  expect listen(open_game(is_muted: false), [3, 14]).filter(it => it.contains("gavel"))
     == ["0: gavel", "10: gavel, rising", "18: gavel, falling", "26: gavel"]
 }
 
 test "a yawn that the clerk hasn't the breath or the allowance for makes no sound" {
-  expect listen(open_with_sound(), [3, 4, 14, 20]).filter(it => it.contains("clerk"))
+  expect listen(open_game(is_muted: false), [3, 4, 14, 20]).filter(it => it.contains("clerk"))
     == ["3: clerk", "14: clerk"]
 }
 
@@ -90,7 +84,7 @@ test "an amendment gets its tune only if its item passed" {
     (4, [5, 25], 29, "Passed with 5 arms", "gavel, falling"),
   ]
   (number, yawns, beat, outcome, struck) = each(cases)
-  tab = open_game_on(number)
+  tab = open_game(day: number)
   tab.click("Turn the sound on")
   play(tab, yawns, beat - 1)
   noted = Speaker.heard.size
@@ -100,7 +94,7 @@ test "an amendment gets its tune only if its item passed" {
 }
 
 test "nothing is heard on the way when the clock is wound on or back" {
-  tab = open_with_sound()
+  tab = open_game(is_muted: false)
   if each(true, false) { pencil(tab, [21]) }
   play(tab, [], 6)
   tab.click("Yawn")

@@ -2,8 +2,8 @@ import json
 import random
 import test_tabs { BrowserTab, css, role }
 import ./playing {
-  begin, click_beat, counts, marks_shown, open_game, open_game_on, pencil, plan_worth, play,
-  read_treaty, settle, sketch, sketch_beat, wait_beats,
+  begin, click_beat, counts, marks_shown, open_game, pencil, plan_worth, play, read_treaty, settle,
+  sketch, sketch_beat, wait_beats,
 }
 import ./rules/conference
 import ./rules/diary
@@ -27,7 +27,7 @@ fn yawn_in(tab: BrowserTab, beat: Int) {
 
 test "the plenary is won by skipping from mark to mark, and going back over a fumble" {
   set_time_limit(120s)
-  tab = open_game_on(8)
+  tab = open_game(day: 8)
   pencil(tab, [4, 21, 45])
   expect counts(tab, "as-planned") == "6/5 4/3 1/2 3/3 3/3 0/3 3/3 3/3"
   expect plan_worth(tab) == "The plan is worth +16 of 16"
@@ -62,7 +62,7 @@ test "the plenary is won by skipping from mark to mark, and going back over a fu
 
 test "a mark that an early yawn has crossed out is good again after going back" {
   set_time_limit(120s)
-  tab = open_game_on(8)
+  tab = open_game(day: 8)
   pencil(tab, [4, 21, 45])
   play(tab, [4], 20)
   tab.click("Yawn")
@@ -84,7 +84,7 @@ test "going back from the minutes leaves the finished attempt in the treaty" {
     "Lighthouses shall be kept lit.",
     "Letters shall be delivered unopened.",
   ]
-  tab = open_game_on(2)
+  tab = open_game(day: 2)
   play(tab, [4, 20], 39)
   expect tab.is_visible("Worth +7 of a possible 7")
   if each(true, false) { tab.click(css(".minutes button", text: "Back")) } else { tab.press("b") }
@@ -240,7 +240,7 @@ fn Model.make(edit self, move: Move, beats: Int, day: sitting.Day, tab: BrowserT
 
 fn compare_with_the_model(number: Int, seed: Int, moves: [Move]) {
   day = conference.day(number)
-  tab = open_game_on(number)
+  tab = open_game(day: number)
   tab.press("space")
   tab.press("p")
   var model = Model {}, rng = random.new(10 * number + seed)
@@ -271,7 +271,7 @@ fn compare_with_the_model(number: Int, seed: Int, moves: [Move]) {
       model.best = max(unbroken.worth(), model.best else unbroken.worth())
     }
 
-    saved = json.decode<diary.Diary>(tab.stored(:local, "diary") else "")
+    saved = json.decode<diary.Diary>(tab.stored(:local, "diary") else `{"best_yawns":[]}`)
     expect saved.best_yawns.get(number - 1).map(it => sitting.replay(day, it).worth()) == model.best
   }
 }

@@ -1,5 +1,5 @@
 import test_tabs { css }
-import ../playing { open_game, open_game_after, play, read_treaty, wait_beats }
+import ../playing { open_game, play, read_treaty, wait_beats }
 
 with test_tabs
 
@@ -31,7 +31,7 @@ test "the chair counts the arms that are drawn, and the agenda records each resu
 
 test "an amendment names its own day's failed item, and leaves an earlier day's clause alone" {
   set_time_limit(120s)
-  tab = open_game_after("[[],[],[],[],[],[],[],[],[4,20,39],[]]")
+  tab = open_game(day: 11, after: [(9, [4, 20, 39])])
   before = read_treaty(tab)
   play(tab, [21], 48)
   expect tab.texts(css(".agenda .outcome"))[3] == "Passed with 5 arms, but item 1 had failed"

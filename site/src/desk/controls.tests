@@ -1,4 +1,4 @@
-import test_tabs { BrowserTab, becomes_true, css, open_tab, role, wait }
+import test_tabs { BrowserTab, becomes_true, css, role, wait }
 import ../playing { open_game, play, wait_beats }
 
 with test_tabs
@@ -64,7 +64,7 @@ test "keys don't reach the game while the handbook is open" {
 }
 
 test "the sound stays off until it's turned on again" {
-  tab = open_tab("/")
+  tab = open_game(is_muted: false)
   tab.click("Turn the sound off")
   tab.reload()
   expect tab.is_visible("Turn the sound on")
@@ -153,4 +153,11 @@ test "the handbook explains the plan and the clock, and lists their keys" {
   for label in ["Pencil in a mark", "Go back to the last cue", "Skip to the next mark"] {
     expect tab.has_text(css(".handbook .shortcuts"), label)
   }
+}
+
+test "a sound that's turned off in another tab is turned off in this one" {
+  (first, second) = (open_game(is_muted: false), open_game(is_muted: false))
+  expect first.is_visible("Turn the sound off")
+  second.click("Turn the sound off")
+  expect first.is_visible("Turn the sound on")
 }

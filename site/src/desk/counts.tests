@@ -1,6 +1,6 @@
 // Whether the notes' counts can be read. What they say is in notes.tests.
 import test_tabs { BoundingBox, BrowserTab, css }
-import ../playing { Screen, counts, revisit_on, visit_on }
+import ../playing { Screen, counts, open_game, revisit, store_marks }
 import ../rules/conference
 
 with test_tabs
@@ -23,8 +23,9 @@ fn expect_clear_counts(tab: BrowserTab) {
 
 test "on a short phone held sideways, the plenary's counts are clear, and beside the button" {
   set_time_limit(120s)
-  tab = visit_on(each(Screen.phone(800, 280), :phone(667, 320), :phone(640, 280)), 8)
-  tab.store(:local, "marks", `{"by_day":[[8,[4,21,45]]]}`)
+  screen = each(Screen.phone(800, 280), :phone(667, 320), :phone(640, 280))
+  tab = open_game(day: 8, screen: screen)
+  store_marks(tab, 8, [4, 21, 45])
   expect counts(tab, "as-planned") == "6/5 4/3 1/2 3/3 3/3 0/3 3/3 3/3"
   expect_clear_counts(tab)
   tab.scroll_by(css(".hall"), 0.0, tab.bounding_box(css(".notes")).y)
@@ -37,15 +38,14 @@ test "on any day and at any size, every count is whole, clear of the rest, and u
 
   // Day 1328 is the first with a motion that needs ten arms.
   first = each(1, 4, 7, 10, 13, 16, 19)
-  tab = visit_on(:phone(360, 550), 1)
+  tab = open_game(screen: :phone(360, 550))
   for number in [first, first + 1, if first == 19 { 1328 } else { first + 2 }] {
-    revisit_on(tab, number)
+    revisit(tab, number)
     solution = conference.day(number).solution
 
     // There's no room for a sketch beside the whole solution, so only a part gives all three rows.
     for (marks, rows) in [(0, 2), (solution.size, 2), (solution.size - 1, 3)] {
-      beats = solution[..marks].map(it => "{it}").join(",")
-      tab.store(:local, "marks", `{"by_day":[[` + "{number},[{beats}]]]}")
+      store_marks(tab, number, solution[..marks])
       expect tab.count(css(".count")) == rows * tab.count(css(".vote"))
       for (width, height) in [(800, 280), (667, 320), (640, 280), (360, 550), (683, 650)] {
         tab.resize(width, height)

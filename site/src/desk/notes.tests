@@ -1,7 +1,6 @@
 import test_tabs { BrowserTab, css, role, wait }
 import ../playing {
-  choose_day, counts, marks_shown, open_game, open_game_after, open_game_on, open_phone, pencil,
-  plan_worth, play, sketch, visit_on, wait_beats,
+  choose_day, counts, marks_shown, open_game, pencil, plan_worth, play, sketch, wait_beats,
 }
 import ../rules/conference
 import ../rules/sitting
@@ -45,7 +44,7 @@ test "a delegate's habits are given beside their name" {
 }
 
 test "a tap on a nation's name shows its habits" {
-  tab = open_phone(390, 800)
+  tab = open_game(screen: :phone(390, 800))
   tab.tap(css(".labels .lane", text: "San Siesta"))
   wait(1s)
   expect tab.is_visible(
@@ -55,7 +54,7 @@ test "a tap on a nation's name shows its habits" {
 
 test "habits that reach down to the big button don't take its tap" {
   set_time_limit(120s)
-  tab = visit_on(:phone(360, 550), 8)
+  tab = open_game(day: 8, screen: :phone(360, 550))
   tab.tap(css(".labels .lane", text: "Lower Duvet"))
   (panel, button) = (tab.bounding_box(role(:tooltip)), tab.bounding_box(css(".the-button")))
   expect panel.y + panel.height > button.y + 4.0
@@ -65,8 +64,7 @@ test "habits that reach down to the big button don't take its tap" {
 }
 
 test "pointing at a vote's column sketches a yawn in that beat, until the clock starts" {
-  tab = open_game()
-  tab.resize(1366, 800)
+  tab = open_game(screen: :desktop(1366, 800))
   tab.point_at(css(".vote.ridiculous"), 5.0, 5.0)
   expect bar(tab, ".own .sketch") == "18 for 1" and tab.is_visible("If you yawn there")
   tab.press("space")
@@ -74,8 +72,7 @@ test "pointing at a vote's column sketches a yawn in that beat, until the clock 
 }
 
 test "in a recess, pointing at a beat that has gone by sketches a yawn in this one" {
-  tab = open_game()
-  tab.resize(1366, 800)
+  tab = open_game(screen: :desktop(1366, 800))
   play(tab, [], 20)
   tab.click("Pause")
   tab.point_at(css(".vote.ridiculous"), 5.0, 5.0)
@@ -86,21 +83,21 @@ fn style(tab: BrowserTab, selector: Str) -> Text { tab.attribute(css(selector), 
 
 test "a seconder is ringed in their own lane, in the middle of their vote's column" {
   // The third day has 36 beats, and the Isle of Nod has to second the vote in beat 15.
-  tab = open_game_after("[[],[]]")
+  tab = open_game(day: 3)
   expect tab.count(css(".lane .seconder")) == 3
   expect style(tab, ".vote:nth-child(2)").contains("41.66")
   expect style(tab, "[data-nation=nod] .seconder").contains("43.05")
 }
 
 test "the notes show when a newspaper is up, and who raises two arms" {
-  tab = open_game_after("[[],[],[],[]]")
+  tab = open_game(day: 5)
   expect bar(tab, "[data-nation=kipland] .reading") == "16 for 14"
   expect tab.attribute(css("[data-nation=kipland] .sketch"), "height") == "0.4"
   expect tab.attribute(css("[data-nation=pajamas] .sketch"), "height") == "0.8"
 }
 
 test "the stretches that a yawn would prevent are faded" {
-  tab = open_game_after("[[],[],[],[],[]]")
+  tab = open_game(day: 6)
   play(tab, [4], 24)
   expect bar(tab, "[data-nation=lower_duvet] .preempted:nth-child(3) .stretch") == "33 for 3"
   expect tab.count(css(".expected .ridiculous.passes")) == 3
@@ -114,8 +111,7 @@ test "the arrow keys sketch a yawn in a later beat" {
 }
 
 test "a tap on the notes sketches a yawn there, which stays once the finger has gone" {
-  tab = open_game()
-  tab.resize(390, 800)
+  tab = open_game(screen: :desktop(390, 800))
   tab.tap(css(".vote.ridiculous"))
   expect bar(tab, ".own .sketch") == "18 for 1" and tab.is_visible("If you yawn there")
 }
@@ -150,7 +146,7 @@ test "any device can sketch any beat that's left, and gets the counts that the r
 test "any device gets each nation's own habits, one at a time, until it moves on" {
   set_time_limit(120s)
   device = each(Device.all)
-  tab = if device == :finger { open_phone(390, 800) } else { open_game() }
+  tab = if device == :finger { open_game(screen: :phone(390, 800)) } else { open_game() }
   if device == :keyboard { tab.focus("Turn the sound on") }
   for delegate in conference.day(1).delegates {
     name = css(".labels .lane", text: delegate.nation.title)
@@ -197,7 +193,7 @@ test "a held arrow key moves the sketch as far as the day's last beat, and back 
 }
 
 test "a running clock ignores the arrow keys, and a recess or another day starts afresh" {
-  tab = open_game_after("[[]]")
+  tab = open_game(day: 2)
   for _ in 0..9 { tab.press("right") }
   tab.click("Days")
   tab.click("Play day 1, Opening Remarks")
@@ -262,7 +258,7 @@ test "as a plan is followed, its stretches are inked in, and the row keeps the u
 }
 
 test "a plan fades the stretches that it would prevent, and so does a sketch the plan's" {
-  tab = open_game_on(6)
+  tab = open_game(day: 6)
   pencil(tab, [24])
   play(tab, [4], 8)
   expect bar(tab, "[data-nation=lower_duvet] .preempted:nth-child(3) .stretch") == "33 for 3"

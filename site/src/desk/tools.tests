@@ -1,7 +1,7 @@
 import test_tabs { css }
 import ../playing {
-  begin, choose_day, click_beat, point_at_beat, plan_worth, marks_shown, open_game, open_game_after,
-  open_game_on, pencil, play, read_treaty, sketch, sketch_beat, wait_beats,
+  begin, choose_day, click_beat, marks_shown, open_game, pencil, plan_worth, play, point_at_beat,
+  read_treaty, sketch, sketch_beat, wait_beats,
 }
 
 with test_tabs
@@ -173,7 +173,7 @@ test "a mark never yawns for the clerk" {
 
 test "each day's marks outlast a restart, another day and a reload, and leave the treaty alone" {
   set_time_limit(120s)
-  tab = open_game_after("[[6,21]]")
+  tab = open_game(after: [(1, [6, 21])])
   treaty = read_treaty(tab)
   pencil(tab, [4, 20])
   play(tab, [4], 5)
@@ -199,7 +199,7 @@ test "each day's marks outlast a restart, another day and a reload, and leave th
 }
 
 test "marks that can't be saved last until a reload, without a notice" {
-  tab = open_game_after("[[6,21]]")
+  tab = open_game(after: [(1, [6, 21])])
   tab.set_storage_full(true)
   pencil(tab, [4, 20])
   expect marks_shown(tab) == "4 20" and tab.count(css(".toast, [role=alert]")) == 0
@@ -217,7 +217,7 @@ test "stored marks that are out of order, repeated or outside the day are tidied
 }
 
 test "two tabs keep each other's marks, even before they've been heard of" {
-  (first, second) = (open_game_on(2), open_game_on(2))
+  (first, second) = (open_game(day: 2), open_game(day: 2))
   choose_day(second, 1)
   pencil(first, [4])
   pencil(second, [6])

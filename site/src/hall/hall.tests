@@ -1,5 +1,5 @@
 import test_tabs { css }
-import ../playing { begin, open_game, open_game_after, play, wait_beats }
+import ../playing { begin, open_game, play, wait_beats }
 import ../rules/conference
 import ../rules/sitting
 
@@ -18,7 +18,7 @@ test "in every beat, the hall and the agenda show what the rules say" with test_
   number = each(5, 10)
   day = conference.day(number)
   played = sitting.replay(day, day.solution)
-  tab = open_game_after("[{List.filled(number - 1, "[]").join(",")}]")
+  tab = open_game(day: number)
   begin(tab)
   for beat in 0..day.length() {
     if day.solution.has(beat) { tab.click("Yawn") }
@@ -58,7 +58,7 @@ test "in every beat, the hall and the agenda show what the rules say" with test_
 
 test "the clerk yawns for one beat, recovers for one, and is then as usual" with test_tabs {
   // Dozania lowers his newspaper in beat 12.
-  tab = open_game_after("[[],[],[],[]]")
+  tab = open_game(day: 5)
   play(tab, [], 11)
   tab.click("Yawn")
   expect tab.count(css(".clerk .gape")) == 1 and tab.count(css(".clerk.recovering")) == 0

@@ -1,5 +1,5 @@
 import test_tabs { BrowserTab, css }
-import ../playing { open_game, open_game_after, play, read_treaty, settle, wait_beats }
+import ../playing { open_game, play, read_treaty, settle, wait_beats }
 
 with test_tabs
 
@@ -41,7 +41,7 @@ test "two tabs that play at once keep the better result" {
 }
 
 test "a diary that can't be read starts the conference afresh" {
-  expect open_game_after("oops").is_visible("Opening Remarks")
+  expect open_game(stored: [("diary", `{"best_yawns":oops}`)]).is_visible("Opening Remarks")
 }
 
 fn replay_second_day(tab: BrowserTab, yawns: [Int]) {
@@ -54,7 +54,7 @@ fn replay_second_day(tab: BrowserTab, yawns: [Int]) {
 test "an equal attempt leaves the treaty as it was, and the minutes say so if it differs" {
   set_time_limit(120s)
   first: List<Text> = ["Grain shall be shared in a famine.", "Lighthouses shall be kept lit."]
-  tab = open_game_after("[[]]")
+  tab = open_game(day: 2)
   play(tab, [4], 39)
   expect tab.texts(css(".minutes .total")) == ["Worth +5 of a possible 7"]
 
@@ -82,7 +82,7 @@ test "an equal attempt leaves the treaty as it was, and the minutes say so if it
 
 test "a tie at nothing is kept out of the treaty too" {
   // Passing both the war's clause and the geese's is worth as much as passing nothing.
-  tab = open_game_after("[[]]")
+  tab = open_game(day: 2)
   tab.click("Days")
   tab.click("Play day 1, Opening Remarks")
   play(tab, [4, 16], 29)
@@ -114,7 +114,7 @@ test "a day that couldn't be saved says so, and is saved along with the next" {
 
 test "in a long conference, any day so far can be chosen, and none beyond the next" {
   set_time_limit(120s)
-  tab = open_game_after("[{"[],".repeat(25)}[]]")
+  tab = open_game(day: 27)
   tab.click("Days")
   tab.click("Next page")
   expect tab.texts(css("td:nth-child(1)")) == ["26", "27"]
@@ -123,7 +123,7 @@ test "in a long conference, any day so far can be chosen, and none beyond the ne
 }
 
 test "a day goes into the treaty even if the diary was erased while the page was open" {
-  tab = open_game_after("[[6,21],[4,20]]")
+  tab = open_game(after: [(1, [6, 21]), (2, [4, 20])])
   tab.store(:local, "diary", none, is_heard: each(true, false))
   play(tab, [4, 21], 36)
   tab.click("Read the treaty")

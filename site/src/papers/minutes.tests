@@ -1,5 +1,5 @@
 import test_tabs { css }
-import ../playing { open_game, open_game_after, play, wait_beats }
+import ../playing { open_game, play, wait_beats }
 
 with test_tabs
 
@@ -35,7 +35,7 @@ test "a day without a yawn agrees nothing, and its minutes can be put aside" {
 
 test "in the plenary, the absurd clause is amended into a great one" {
   set_time_limit(120s)
-  tab = open_game_after("[[],[],[],[],[],[],[]]")
+  tab = open_game(day: 8)
   expect tab.texts(css(".agenda .terms"))[5] == "Amends 4 · Needs 3 arms"
   play(tab, [4, 21, 45], 57)
   expect tab.texts(css(".minutes li span")) == [

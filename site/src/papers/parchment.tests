@@ -1,5 +1,5 @@
 import test_tabs { css, role }
-import ../playing { open_game, open_game_after, play }
+import ../playing { open_game, play }
 
 with test_tabs
 
@@ -17,7 +17,7 @@ test "the treaty is blank until a day is over, and can then be read from its min
 }
 
 test "the treaty numbers the articles of every day, as they were amended" {
-  tab = open_game_after("[[6,21],[],[],[5,15,30]]")
+  tab = open_game(after: [(1, [6, 21]), (4, [5, 15, 30])])
   tab.click("Treaty")
   expect tab.texts(css(".parchment h4")) == ["Day 1: Opening Remarks", "Day 4: As Amended"]
   expect tab.texts(css(`.parchment ol[start="3"] li`)) == [
@@ -31,7 +31,7 @@ test "the treaty numbers the articles of every day, as they were amended" {
 }
 
 test "the treaty can be taken home as a file" {
-  tab = open_game_after("[[6],[4]]")
+  tab = open_game(after: [(1, [6]), (2, [4])])
   tab.click("Treaty")
   tab.click("Take it home")
   expect tab.downloads()[0].text() == """
@@ -53,7 +53,7 @@ test "the treaty can be taken home as a file" {
 
 // The page runs as JavaScript, where the generator has to make the days that old_saves.tests pins.
 test "an old save of generated days still gives its treaty" {
-  tab = open_game_after("[[],[],[],[],[],[],[],[],[4,20,39],[2,14,30]]")
+  tab = open_game(after: [(9, [4, 20, 39]), (10, [2, 14, 30])])
   tab.click("Treaty")
   expect tab.texts(css(".parchment h4")) == ["Day 9: Any Other Business", "Day 10: Matters Arising"]
   expect tab.texts(css(".parchment ol li")) == [
@@ -67,7 +67,7 @@ test "an old save of generated days still gives its treaty" {
 }
 
 test "the file has each article as it was amended" {
-  tab = open_game_after("[[],[],[],[5,15,30]]")
+  tab = open_game(after: [(4, [5, 15, 30])])
   tab.click("Treaty")
   tab.click("Take it home")
   expect tab.downloads()[0].text().lines()[4..7] == [
@@ -78,7 +78,7 @@ test "the file has each article as it was amended" {
 }
 
 test "the amendments strike out the old words and add the new, in just the amended articles" {
-  tab = open_game_after("[[6,21],[],[],[5,15,30]]")
+  tab = open_game(after: [(1, [6, 21]), (4, [5, 15, 30])])
   tab.click("Treaty")
   tab.click("Amendments")
   expect tab.texts(css("del")) == ["noted in the minutes"]

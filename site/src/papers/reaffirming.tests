@@ -1,25 +1,13 @@
 // The treaty says each thing once.
 import random
 import test_tabs { BrowserTab, css }
-import ../playing { choose_day, open_game_after, play }
+import ../playing { Attempt, choose_day, open_game, play }
 import ../rules/conference
 import ../rules/sitting
 
 with test_tabs
 
-// A day's number, and the beats of its yawns.
-type Attempt = (Int, List<Int>)
-
 fn hinted(days: [Int]) -> List<Attempt> { days.map(it => (it, conference.day(it).solution)) }
-
-// The days that aren't named were sat without a yawn.
-fn open_treaty_of(attempts: [Attempt]) -> BrowserTab {
-  var saved = List.filled(attempts.map(it => it.0).max() else 0, Text("[]"))
-  for (day, yawns) in attempts { saved[day - 1] = "[{yawns.map(it => "{it}").join(",")}]" }
-  tab = open_game_after("[{saved.join(",")}]")
-  tab.click("Treaty")
-  tab
-}
 
 // The fair copy's headings and articles, numbered as a browser would number them.
 fn fair_copy(tab: BrowserTab) -> List<Text> {
@@ -50,8 +38,7 @@ fn expect_treaty(tab: BrowserTab, lines: [Text], summary: Str) {
 
 test "a clause that's passed again gets a note, and stays in its day's minutes" {
   set_time_limit(120s)
-  tab = open_treaty_of([(10, [6, 20, 39]), (11, [])])
-  tab.click("Close")
+  tab = open_game(day: 12, after: [(10, [6, 20, 39])])
   play(tab, [4, 19, 37], conference.day(12).length())
   expect tab.texts(css(".minutes li span")) == [
     "Seeds shall be stored for hard times.",
@@ -76,7 +63,10 @@ test "a clause that's passed again gets a note, and stays in its day's minutes" 
   )
 }
 
-fn expect_articles(tab: BrowserTab, some_lines: [Text], summary: Str) {
+// The treaty of these attempts has at least those lines.
+fn expect_articles(attempts: [Attempt], some_lines: [Text], summary: Str) {
+  tab = open_game(after: attempts)
+  tab.click("Treaty")
   lines = fair_copy(tab)
   for line in some_lines { expect lines.has(line) }
   expect_treaty(tab, lines, summary)
@@ -84,7 +74,7 @@ fn expect_articles(tab: BrowserTab, some_lines: [Text], summary: Str) {
 
 test "a note names two later days" {
   expect_articles(
-    open_treaty_of(hinted([15, 20, 24])),
+    hinted([15, 20, 24]),
     ["4. Bees shall be protected. (Reaffirmed on days 20 and 24.)"],
     "8 articles, worth +34",
   )
@@ -92,7 +82,7 @@ test "a note names two later days" {
 
 test "a note names three later days" {
   expect_articles(
-    open_treaty_of(hinted([15, 20, 24, 27])),
+    hinted([15, 20, 24, 27]),
     ["4. Bees shall be protected. (Reaffirmed on days 20, 24 and 27.)"],
     "10 articles, worth +45",
   )
@@ -100,7 +90,7 @@ test "a note names three later days" {
 
 test "a note counts four later days" {
   expect_articles(
-    open_treaty_of(hinted([15, 20, 24, 27, 30])),
+    hinted([15, 20, 24, 27, 30]),
     [
       "4. Bees shall be protected. (Reaffirmed on 4 later days.)",
       "5. Borders shall be settled peacefully. (Reaffirmed on day 30.)",
@@ -112,7 +102,8 @@ test "a note counts four later days" {
 const only_seeds: List<Attempt> = [(9, [2]), (10, [2]), (12, [2])]
 
 test "a day that only reaffirms has no chapter, but its nations sign and it keeps its score" {
-  tab = open_treaty_of(only_seeds)
+  tab = open_game(after: only_seeds)
+  tab.click("Treaty")
   expect_treaty(
     tab,
     [
@@ -131,8 +122,7 @@ test "a day that only reaffirms has no chapter, but its nations sign and it keep
 
 test "when a better attempt drops an article, it moves to the next day that has it" {
   set_time_limit(120s)
-  tab = open_treaty_of(only_seeds)
-  tab.click("Close")
+  tab = open_game(after: only_seeds)
   choose_day(tab, 9)
   play(tab, [20], 48)
   expect tab.texts(css(".minutes .total")) == ["Worth +6 of a possible 11"]
@@ -152,8 +142,10 @@ test "when a better attempt drops an article, it moves to the next day that has 
 
 test "a ridiculous clause is reaffirmed too, and another on its subject is an article of its own" {
   attempts: List<Attempt> = [(9, [10]), (11, [15])]
+  tab = open_game(after: attempts + hinted([15]))
+  tab.click("Treaty")
   expect_treaty(
-    open_treaty_of(attempts + hinted([15])),
+    tab,
     [
       "Day 9: Any Other Business",
       "1. Stolen statues shall be given little hats. (Reaffirmed on day 11.)",
@@ -179,12 +171,14 @@ test "the first eight days repeat nothing, so each has all its articles and ther
     }
   }
 
-  expect_treaty(open_treaty_of(attempts), lines, "20 articles, worth +72")
+  tab = open_game(after: attempts)
+  tab.click("Treaty")
+  expect_treaty(tab, lines, "20 articles, worth +72")
 }
 
 test "a clause that comes back with or without a rider reaffirms only the article that reads so" {
   expect_articles(
-    open_treaty_of(hinted([13, 14, 15, 16])),
+    hinted([13, 14, 15, 16]),
     [
       "3. Refugees shall be given shelter. (Reaffirmed on day 15.)",
       "4. Refugees shall be given shelter, on arrival. (Reaffirmed on day 16.)",
@@ -192,7 +186,7 @@ test "a clause that comes back with or without a rider reaffirms only the articl
     "9 articles, worth +44",
   )
   expect_articles(
-    open_treaty_of(hinted([9, 10, 12])),
+    hinted([9, 10, 12]),
     [
       "1. Seeds shall be stored for hard times, in every nation.",
       "4. Seeds shall be stored for hard times. (Reaffirmed on day 12.)",
@@ -202,14 +196,16 @@ test "a clause that comes back with or without a rider reaffirms only the articl
 }
 
 test "an amendment that several days made is shown once" {
-  tab = open_treaty_of(hinted([14, 16, 18]))
+  tab = open_game(after: hinted([14, 16, 18]))
+  tab.click("Treaty")
   tab.click("Amendments")
   expect tab.texts(css("ins")) == [", on arrival", ", at no charge"]
 }
 
 test "a clause that's reworded into an earlier article reaffirms it, for its own points" {
   // Day 9's clause is worth −3, and day 15's rewording of "returned" is worth −2.
-  tab = open_treaty_of([(9, [10]), (15, [0, 24])])
+  tab = open_game(after: [(9, [10]), (15, [0, 24])])
+  tab.click("Treaty")
   expect_treaty(
     tab,
     [
@@ -224,14 +220,14 @@ test "a clause that's reworded into an earlier article reaffirms it, for its own
 
 test "a clause that's reworded doesn't reaffirm the words that it lost" {
   expect_articles(
-    open_treaty_of(hinted([15]) + [(30, [17])]),
+    hinted([15]) + [(30, [17])],
     ["4. Bees shall be protected.", "5. Bees shall be individually licensed."],
     "5 articles, worth +10",
   )
 }
 
 test "the handbook explains the note" {
-  tab = open_game_after("[]")
+  tab = open_game()
   tab.click("How to play")
   expect tab.has_text(css(".handbook"), "gets a note such as “(Reaffirmed on day 12.)”")
 }
@@ -279,5 +275,7 @@ test "after a long conference of good and bad days, the fair copy and the file m
   count = lines.count(it => not it.starts_with("Day "))
   worth = sittings.flat_map(it => it.articles()).sum(it => it.worth())
   expect lines.any(it => it.ends_with("later days.)"))
-  expect_treaty(open_treaty_of(attempts), lines, "{count} articles, worth +{worth}")
+  tab = open_game(after: attempts)
+  tab.click("Treaty")
+  expect_treaty(tab, lines, "{count} articles, worth +{worth}")
 }
