@@ -57,7 +57,7 @@ test "restarting in the middle of a yawn puts everything back" {
 
 test "a delegate who stretches with both arms is drawn and counted with both" {
   tab = open_game(day: 2)
-  play(tab, [4], 14)
+  play(tab, [4], until: 14)
   expect tab.texts(css(".place-card.stretching")) == ["Lethargia"]
   expect tab.count(css(".arm.raised")) == 2
   expect tab.texts(css(".outcome")) == ["Passed with 4 arms", "Passed with 2 arms"]
@@ -65,7 +65,7 @@ test "a delegate who stretches with both arms is drawn and counted with both" {
 
 test "a newspaper blocks its reader's line of sight until it's lowered" {
   tab = open_game(day: 5)
-  play(tab, [4], 6)
+  play(tab, [4], until: 6)
   expect tab.count(css("[data-nation=dozania] .newspaper")) == 1
   expect tab.count(css(".sightline")) == 8 and tab.count(css(".sightline.blocked")) == 1
   expect tab.texts(css(".place-card.stretching")) == ["Kipland"]

@@ -1,5 +1,7 @@
 import test_tabs { css, wait }
-import ./playing { begin, open_game, play, read_treaty, settle, wait_beats }
+import ./playing {
+  begin, change_pace, choose_day, open_game, play, read_treaty, settle, wait_beats,
+}
 
 with test_tabs
 
@@ -28,7 +30,7 @@ test "a visit to another window neither begins a day nor reopens one" {
   tab = open_game()
   tab.hide()
   tab.show()
-  play(tab, [], 29)
+  play(tab, [])
   tab.hide()
   tab.show()
   tab.press("escape")
@@ -51,7 +53,7 @@ test "each pace has its own length of beat, however fast the frames come" {
   (presses, beat) = each((0, 750ms), (1, 350ms), (2, 1300ms))
   tab = open_game()
   tab.set_frame_rate(each(5, 30))
-  for _ in 0..presses { tab.click(css("[aria-label^=Pace]")) }
+  change_pace(tab, presses)
   tab.click("Begin the sitting")
   wait(300ms + beat * 10 - 100ms)
   expect tab.count(css(".outcome")) == 0
@@ -67,7 +69,7 @@ test "however the clock starts, clicks wait out a hush, and then the beat runs i
   (presses, beat) = each((0, 750ms), (1, 350ms), (2, 1300ms))
   tab = open_game()
   tab.set_frame_rate(50)
-  for _ in 0..presses { tab.click(css("[aria-label^=Pace]")) }
+  change_pace(tab, presses)
   tab.click("Begin the sitting")
   if start != :begin {
     wait(if start == :resume_in_the_hush { 200ms } else { 300ms + beat - 100ms })
@@ -100,7 +102,7 @@ test "however the clock starts, clicks wait out a hush, and then the beat runs i
 test "P pauses and resumes a sitting, but doesn't begin one" {
   tab = open_game()
   tab.press("p")
-  play(tab, [], 9)
+  play(tab, [], until: 9)
   tab.press("p")
   wait_beats(3)
   expect tab.is_visible("Resume") and tab.count(css(".outcome")) == 0
@@ -112,18 +114,18 @@ test "P pauses and resumes a sitting, but doesn't begin one" {
 
 test "a day that's left before its last vote is dropped" {
   tab = open_game()
-  play(tab, [6, 21], 25)
+  play(tab, [6, 21], until: 25)
   if each(true, false) { tab.press("r") } else { tab.reload() }
   wait_beats(2)
   expect tab.is_visible("Opening Remarks") and tab.stored(:local, "diary") is none
   expect read_treaty(tab).is_empty()
-  play(tab, [5, 22], 29)
+  play(tab, [5, 22])
   expect tab.stored(:local, "diary") == `{"best_yawns":[[5,22]]}`
 }
 
 test "a reload just after the last vote keeps the day, and opens the next" {
   tab = open_game()
-  play(tab, [6, 21], 26)
+  play(tab, [6, 21], until: 26)
   tab.reload()
   expect tab.is_visible("Agenda for day 2")
   expect read_treaty(tab) == ["The war shall be called off.", "All prisoners shall be sent home."]
@@ -131,7 +133,7 @@ test "a reload just after the last vote keeps the day, and opens the next" {
 
 test "a restart after the last vote keeps the day, and goes back to its briefing" {
   tab = open_game()
-  play(tab, [6, 21], 27)
+  play(tab, [6, 21], until: 27)
   tab.press("r")
   expect tab.is_visible("Agenda for day 1") and tab.is_visible("Begin the sitting")
   expect read_treaty(tab) == ["The war shall be called off.", "All prisoners shall be sent home."]
@@ -147,15 +149,12 @@ test "however a day is left after its last vote, it's in the treaty, and saved o
   won: List<Text> = ["Grain shall be shared in a famine.", "Lighthouses shall be kept lit."]
   tab = open_game(day: 2)
   tab.set_storage_full(is_full)
-  play(tab, [4], beat)
+  play(tab, [4], until: beat)
   expect tab.screen().contains("couldn't be saved") == is_full
   match exit {
     :restart => tab.press("r")
     :reload => tab.reload()
-    :another_day => {
-      tab.click("Days")
-      tab.click("Play day 1, Opening Remarks")
-    }
+    :another_day => choose_day(tab, 1)
   }
 
   wait(1m)

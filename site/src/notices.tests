@@ -1,6 +1,6 @@
 import random
 import test_tabs { BrowserTab, becomes_true, css, wait }
-import ./playing { Screen, open_game, play, sketch_beat, store_marks }
+import ./playing { Screen, change_pace, open_game, play, sketch_beat, store_marks }
 
 with test_tabs
 
@@ -11,7 +11,7 @@ const cut_short = `{"best_yawns":[[6,21],[4,2`
 test "a diary that can't be read is reported until a day is saved, and is then set aside" {
   tab = open_game(stored: [("diary", cut_short)])
   expect tab.is_visible("Agenda for day 1") and tab.is_visible(afresh)
-  play(tab, [6, 21], 25)
+  play(tab, [6, 21], until: 25)
   expect tab.is_visible(afresh) and tab.stored(:local, "diary") == cut_short
   wait(750ms)
   expect not tab.is_visible(afresh) and tab.stored(:local, "diary.unread") == cut_short
@@ -39,7 +39,7 @@ test "the page says so just when it has a diary that it can't read" {
 test "the notice outlasts a restart and a save that fails, and stays away once it's dismissed" {
   tab = open_game(stored: [("diary", cut_short)])
   tab.set_storage_full(true)
-  play(tab, [6], 29)
+  play(tab, [6])
   tab.click("Try again")
   expect tab.is_visible(afresh)
   tab.click(each("Dismiss", "Very well"))
@@ -121,7 +121,7 @@ test "with every notice up, in any window and however it's scrolled, those butto
 test "each change that can't be saved brings back the one notice, and a save takes it away" {
   tab = open_game()
   tab.set_storage_full(true)
-  for _ in 0..3 { tab.click(css("[aria-label^=Pace]")) }
+  change_pace(tab, 3)
   expect tab.count(css(".toast"), showing: unsaved_choice) == 1
   tab.click(each("Dismiss", "Very well"))
   expect not tab.is_visible(unsaved_choice)

@@ -1,5 +1,6 @@
 // Steps that the page tests share.
 import test_tabs { BrowserTab, css, open_blank_tab, wait }
+import ./rules/conference
 
 // A window's width and height. A phone has a touch screen, which gets larger buttons.
 pub type Screen = phone(Int, Int) | desktop(Int, Int)
@@ -73,10 +74,18 @@ pub fn begin(tab: BrowserTab) {
 
 pub fn wait_beats(beats: Int) { wait(750ms * beats) }
 
-// Begins the day, yawns in each of these beats, and goes on until the beat `until`.
-pub fn play(tab: BrowserTab, yawns: [Int], until: Int) {
+// The beat in which the day that's shown is adjourned.
+pub fn day_length(tab: BrowserTab) -> Int {
+  heading = tab.texts(css(".agenda .eyebrow"))[0]
+  number = heading.strip_prefix("Agenda for day ")?.to_int() else panic("no day is shown")
+  conference.day(number).length()
+}
+
+// Begins the day, and yawns in each of these beats. It goes on to the beat `until`, or else to the
+// adjournment.
+pub fn play(tab: BrowserTab, yawns: [Int], until: Int? = none) {
   begin(tab)
-  for beat in 0..until {
+  for beat in 0..(until else day_length(tab)) {
     if yawns.has(beat) { tab.click("Yawn") }
     wait_beats(1)
   }
@@ -120,19 +129,23 @@ pub fn choose_day(tab: BrowserTab, number: Int) {
   tab.click(css("[aria-label^='Play day {number},']"))
 }
 
+pub fn change_pace(tab: BrowserTab, times: Int) {
+  for _ in 0..times { tab.click(css("[aria-label^=Pace]")) }
+}
+
 // A row of the notes' counts: "expected", "as-planned" or "sketched".
 pub fn counts(tab: BrowserTab, row: Str) -> Text { tab.texts(css(".{row} .count")).join(" ") }
 
 pub fn plan_worth(tab: BrowserTab) -> Text? { tab.texts(css(".plan-worth")).first() }
 
-// Moves the mouse to the middle of that beat on the chart of a day that's `length` beats long.
-pub fn point_at_beat(tab: BrowserTab, beat: Int, length: Int) {
+// Moves the mouse to the middle of that beat on the chart.
+pub fn point_at_beat(tab: BrowserTab, beat: Int) {
   width = tab.bounding_box(css(".chart")).width
-  tab.point_at(css(".chart"), width * (F64(beat) + 0.5) / F64(length), 30.0)
+  tab.point_at(css(".chart"), width * (F64(beat) + 0.5) / F64(day_length(tab)), 30.0)
 }
 
-pub fn click_beat(tab: BrowserTab, beat: Int, length: Int) {
-  point_at_beat(tab, beat, length)
+pub fn click_beat(tab: BrowserTab, beat: Int) {
+  point_at_beat(tab, beat)
   tab.pointer_down()
   tab.pointer_up()
 }

@@ -1,5 +1,5 @@
 import test_tabs { BrowserTab, css }
-import ./playing { begin, open_game, pencil, play, wait_beats }
+import ./playing { begin, day_length, open_game, pencil, play, wait_beats }
 
 // Notes down each sound by what it's like. Notes that are struck are told apart by their tune.
 shared type Ear { heard: List<Text> = [], last_strike: F64 = 0.0 }
@@ -30,11 +30,11 @@ table voice(pitch: Int) -> Str {
 
 with test_tabs, Speaker = Ear {}
 
-// Plays the first day to its end, and gives a line for each beat in which anything was heard.
+// Plays the day to its end, and gives a line for each beat in which anything was heard.
 fn listen(tab: BrowserTab, yawns: [Int]) -> List<Text> {
   var lines = List<Text>(), noted = 0
   begin(tab)
-  for beat in 0..=29 {
+  for beat in 0..=day_length(tab) {
     if yawns.has(beat) { tab.click("Yawn") }
     heard = Speaker.heard[noted..].join(", ")
     if not heard.is_empty() { lines.push("{beat}: {heard}") }
@@ -86,7 +86,7 @@ test "an amendment gets its tune only if its item passed" {
   (number, yawns, beat, outcome, struck) = each(cases)
   tab = open_game(day: number)
   tab.click("Turn the sound on")
-  play(tab, yawns, beat - 1)
+  play(tab, yawns, until: beat - 1)
   noted = Speaker.heard.size
   wait_beats(2)
   heard = Speaker.heard[noted..].filter(it => it is "gavel" | "rising" | "falling")
@@ -96,7 +96,7 @@ test "an amendment gets its tune only if its item passed" {
 test "nothing is heard on the way when the clock is wound on or back" {
   tab = open_game(is_muted: false)
   if each(true, false) { pencil(tab, [21]) }
-  play(tab, [], 6)
+  play(tab, [], until: 6)
   tab.click("Yawn")
   tab.click("Skip")
   wait_beats(2)

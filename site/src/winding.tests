@@ -64,7 +64,7 @@ test "a mark that an early yawn has crossed out is good again after going back" 
   set_time_limit(120s)
   tab = open_game(day: 8)
   pencil(tab, [4, 21, 45])
-  play(tab, [4], 20)
+  play(tab, [4], until: 20)
   tab.click("Yawn")
   expect marks_shown(tab, kind: ".crossed_out") == "21"
   expect tab.is_visible(role(:img, "Mark in beat 21, crossed out"))
@@ -85,7 +85,7 @@ test "going back from the minutes leaves the finished attempt in the treaty" {
     "Letters shall be delivered unopened.",
   ]
   tab = open_game(day: 2)
-  play(tab, [4, 20], 39)
+  play(tab, [4, 20])
   expect tab.is_visible("Worth +7 of a possible 7")
   if each(true, false) { tab.click(css(".minutes button", text: "Back")) } else { tab.press("b") }
   expect is_in_recess(tab, 18) and tab.is_visible("1 yawn left")
@@ -99,7 +99,7 @@ test "going back from the minutes leaves the finished attempt in the treaty" {
 
 test "reaching the last vote again with a better attempt puts that one in the treaty" {
   tab = open_game()
-  play(tab, [6, 14], 15)
+  play(tab, [6, 14], until: 15)
   tab.press("s")
   expect tab.stored(:local, "diary") == `{"best_yawns":[[6,14]]}`
   tab.press("b")
@@ -110,7 +110,7 @@ test "reaching the last vote again with a better attempt puts that one in the tr
 
 test "Back goes to a missed mark's cue, and to beat 0 when there's no cue" {
   tab = open_game()
-  play(tab, [1], 12)
+  play(tab, [1], until: 12)
   tab.press("b")
   expect is_in_recess(tab, 0) and tab.is_visible("2 yawns left") and tab.count(css(".outcome")) == 0
   pencil(tab, [6])
@@ -151,7 +151,7 @@ test "a Skip that's too near the mark neither begins a sitting nor stops one" {
 test "a held key winds the clock once" {
   key = each("b", "enter")
   tab = open_game()
-  play(tab, [6, 21], 23)
+  play(tab, [6, 21], until: 23)
   tab.focus("Back")
   tab.key_down(key)
   tab.key_repeat(key)
@@ -165,7 +165,7 @@ test "a last vote that's skipped to or past is in the treaty, and saved or said 
   tab = open_game()
   if has_mark { pencil(tab, [28]) }
   tab.set_storage_full(is_full)
-  play(tab, [6], 7)
+  play(tab, [6], until: 7)
   tab.click("Skip")
   expect tab.is_visible("Day 1 is adjourned") == not has_mark
   expect tab.screen().contains("couldn't be saved") == is_full
@@ -211,7 +211,7 @@ fn Model.make(edit self, move: Move, beats: Int, day: sitting.Day, tab: BrowserT
     :click_nearby | :click_a_mark => {
       nearby = (@now + beats - 3).clamp(0, day.length() - 1)
       beat = if move == :click_a_mark { @marks.get(beats % 3) else nearby } else { nearby }
-      click_beat(tab, beat, day.length())
+      click_beat(tab, beat)
       tab.hover("Hint")
       @pencil(beat, day.allowance())
     }

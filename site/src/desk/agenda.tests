@@ -13,7 +13,7 @@ test "the agenda says what each item is worth and what it needs" {
 
 test "the chair counts the arms that are drawn, and the agenda records each result" {
   tab = open_game()
-  play(tab, [6], 9)
+  play(tab, [6], until: 9)
   expect tab.texts(css(".bubble")) == ["Item 1. The war shall be called off. Those in favor…?"]
   wait_beats(1)
   expect tab.count(css(".arm.raised")) == 3
@@ -33,7 +33,7 @@ test "an amendment names its own day's failed item, and leaves an earlier day's 
   set_time_limit(120s)
   tab = open_game(day: 11, after: [(9, [4, 20, 39])])
   before = read_treaty(tab)
-  play(tab, [21], 48)
+  play(tab, [21])
   expect tab.texts(css(".agenda .outcome"))[3] == "Passed with 5 arms, but item 1 had failed"
   expect tab.has_text(css(".minutes .total"), "Worth 0 of")
   tab.press("escape")

@@ -1,5 +1,5 @@
 import test_tabs { BrowserTab, becomes_true, css, role, wait }
-import ../playing { open_game, play, wait_beats }
+import ../playing { change_pace, day_length, open_game, play, wait_beats }
 
 with test_tabs
 
@@ -10,7 +10,7 @@ test "the hint marks beats that win the day, and isn't carried over to the next"
   expect tab.count(css(".hint")) == 2
   expect tab.is_visible(role(:img, "Yawn in beat 6"))
     and tab.is_visible(role(:img, "Yawn in beat 21"))
-  play(tab, [6, 21], 29)
+  play(tab, [6, 21])
   expect tab.is_visible("A triumph of diplomacy")
   tab.click("On to day 2")
   expect tab.count(css(".hint")) == 0
@@ -30,7 +30,7 @@ test "a brisk pace brings the first vote sooner, and is remembered" {
 
 test "Space still yawns after a click on another button" {
   tab = open_game()
-  play(tab, [], 1)
+  play(tab, [], until: 1)
   tab.click("Hint")
   tab.press("space")
   expect tab.is_visible("1 yawn left") and tab.count(css(".hint")) == 2
@@ -55,7 +55,7 @@ test "holding Space down doesn't spend a yawn" {
 
 test "keys don't reach the game while the handbook is open" {
   tab = open_game()
-  play(tab, [], 1)
+  play(tab, [], until: 1)
   tab.click("How to play")
   expect tab.count(css(".handbook figure")) == 4
   tab.press("r")
@@ -76,7 +76,7 @@ test "a day can be played with the sound on" {
   set_time_limit(120s)
   tab = open_game()
   tab.click("Turn the sound on")
-  play(tab, [4, 16], 29)
+  play(tab, [4, 16])
   expect tab.texts(css(".minutes li b")) == ["+3", "−3"]
 }
 
@@ -87,7 +87,7 @@ test "a double click on Begin doesn't spend a yawn" {
 }
 
 fn pause_late_in_beat_six(tab: BrowserTab) {
-  play(tab, [], 6)
+  play(tab, [], until: 6)
   wait(250ms)
   tab.click("Pause")
   expect tab.attribute(css(".own .sketch"), "x") == "6"
@@ -96,7 +96,7 @@ fn pause_late_in_beat_six(tab: BrowserTab) {
 test "after a recess late in a beat, a click or Space can still yawn in it, at any pace" {
   tab = open_game()
   pause_late_in_beat_six(tab)
-  for _ in 0..each(0..3) { tab.click(css("[aria-label^=Pace]")) }
+  change_pace(tab, each(0..3))
   if each(true, false) {
     tab.click("Resume")
     wait(500ms)
@@ -113,7 +113,7 @@ test "after a recess late in a beat, a click or Space can still yawn in it, at a
 
 test "Space held through the adjournment leaves the minutes open" {
   tab = open_game()
-  play(tab, [6, 21], 28)
+  play(tab, [6, 21], until: day_length(tab) - 1)
   tab.key_down("space")
   wait_beats(1)
   tab.key_repeat("space")
@@ -133,7 +133,7 @@ fn keep_holding(tab: BrowserTab, key: Str) {
 test "a key that works a button acts once for each press, into the minutes and out of them" {
   (key, yawns) = (each("space", "enter"), each(0, 2))
   tab = open_game()
-  play(tab, [6, 21][..yawns], 28)
+  play(tab, [6, 21][..yawns], until: day_length(tab) - 1)
   tab.key_down(key)
   keep_holding(tab, key)
   expect tab.is_visible("Day 1 is adjourned")

@@ -14,10 +14,10 @@ fn bar(tab: BrowserTab, selector: Str) -> Text {
 
 test "the sketch of a yawn comes true once it's released" {
   tab = open_game()
-  play(tab, [], 5)
+  play(tab, [], until: 5)
   expect bar(tab, "[data-nation=san_siesta] .sketch") == "10 for 5"
-  expect tab.texts(css(".expected .count")) == ["0/2", "0/2", "0/3"]
-  expect tab.texts(css(".sketched .count")) == ["3/2", "0/2", "0/3"]
+  expect counts(tab, "expected") == "0/2 0/2 0/3"
+  expect counts(tab, "sketched") == "3/2 0/2 0/3"
 
   tab.click("Yawn")
   expect bar(tab, ".own .yawn") == "5 for 1"
@@ -25,14 +25,14 @@ test "the sketch of a yawn comes true once it's released" {
   expect bar(tab, "[data-nation=san_siesta] .stretch") == "10 for 5"
   expect bar(tab, "[data-nation=san_siesta] .immunity") == "15 for 4"
   expect tab.texts(css(".expected .count.passes")) == ["3/2"]
-  expect tab.count(css(".sketched .count")) == 0
+  expect counts(tab, "sketched") == ""
 }
 
 test "the sketch shows that a yawn would be wasted on immune delegates" {
   tab = open_game()
-  play(tab, [5], 12)
+  play(tab, [5], until: 12)
   expect tab.count(css("[data-nation] .sketch")) == 0
-  expect tab.texts(css(".sketched .count")) == ["0/2", "0/3"]
+  expect counts(tab, "sketched") == "0/2 0/3"
   wait_beats(1)
   expect bar(tab, "[data-nation] .sketch") == "15 for 3"
 }
@@ -73,7 +73,7 @@ test "pointing at a vote's column sketches a yawn in that beat, until the clock 
 
 test "in a recess, pointing at a beat that has gone by sketches a yawn in this one" {
   tab = open_game(screen: :desktop(1366, 800))
-  play(tab, [], 20)
+  play(tab, [], until: 20)
   tab.click("Pause")
   tab.point_at(css(".vote.ridiculous"), 5.0, 5.0)
   expect bar(tab, ".own .sketch") == "20 for 1" and tab.is_visible("If you yawn now")
@@ -98,7 +98,7 @@ test "the notes show when a newspaper is up, and who raises two arms" {
 
 test "the stretches that a yawn would prevent are faded" {
   tab = open_game(day: 6)
-  play(tab, [4], 24)
+  play(tab, [4], until: 24)
   expect bar(tab, "[data-nation=lower_duvet] .preempted:nth-child(3) .stretch") == "33 for 3"
   expect tab.count(css(".expected .ridiculous.passes")) == 3
   expect tab.count(css(".sketched .ridiculous.passes")) == 0
@@ -123,7 +123,7 @@ test "any device can sketch any beat that's left, and gets the counts that the r
   device = each(Device.all)
   opening = conference.day(1)
   tab = open_game()
-  play(tab, [6], 11)
+  play(tab, [6], until: 11)
   tab.press("p")
   beat_width = tab.bounding_box(css(".chart")).width / F64(opening.length())
   for beat in 12..opening.length() {
@@ -139,7 +139,7 @@ test "any device can sketch any beat that's left, and gets the counts that the r
 
     to_come = sitting.replay(opening, [6, beat]).votes()[1..]
     expect bar(tab, ".own .sketch") == "{beat} for 1"
-    expect tab.texts(css(".sketched .count")) == to_come.map(it => "{it.arms}/{it.item.needs}")
+    expect counts(tab, "sketched") == to_come.map(it => "{it.arms}/{it.item.needs}").join(" ")
   }
 }
 
@@ -179,7 +179,7 @@ test "any device gets each nation's own habits, one at a time, until it moves on
 
 test "a held arrow key moves the sketch as far as the day's last beat, and back to this one" {
   tab = open_game()
-  play(tab, [], 20)
+  play(tab, [], until: 20)
   tab.press("p")
   for (key, reached) in [("right", 28), ("left", 20)] {
     tab.key_down(key)
@@ -194,12 +194,11 @@ test "a held arrow key moves the sketch as far as the day's last beat, and back 
 
 test "a running clock ignores the arrow keys, and a recess or another day starts afresh" {
   tab = open_game(day: 2)
-  for _ in 0..9 { tab.press("right") }
-  tab.click("Days")
-  tab.click("Play day 1, Opening Remarks")
+  sketch(tab, 9)
+  choose_day(tab, 1)
   expect bar(tab, ".own .sketch") == "0 for 1"
-  for _ in 0..9 { tab.press("right") }
-  play(tab, [], 2)
+  sketch(tab, 9)
+  play(tab, [], until: 2)
   tab.press("right")
   expect bar(tab, ".own .sketch") == "2 for 1"
   tab.press("p")
@@ -245,7 +244,7 @@ test "the notes count a plan's votes and total its worth, and sketch one more ya
 test "as a plan is followed, its stretches are inked in, and the row keeps the uncalled votes" {
   tab = open_game()
   pencil(tab, [6, 21])
-  play(tab, [6], 21)
+  play(tab, [6], until: 21)
   expect marks_shown(tab, kind: ".used") == "6" and marks_shown(tab, kind: ".to_come") == "21"
   expect counts(tab, "as-planned") == "3/3" and counts(tab, "expected") == "3/2 0/2 0/3"
   expect plan_worth(tab) == "The plan is worth +5 of 5"
@@ -260,7 +259,7 @@ test "as a plan is followed, its stretches are inked in, and the row keeps the u
 test "a plan fades the stretches that it would prevent, and so does a sketch the plan's" {
   tab = open_game(day: 6)
   pencil(tab, [24])
-  play(tab, [4], 8)
+  play(tab, [4], until: 8)
   expect bar(tab, "[data-nation=lower_duvet] .preempted:nth-child(3) .stretch") == "33 for 3"
 
   choose_day(tab, 1)

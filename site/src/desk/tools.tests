@@ -1,12 +1,10 @@
 import test_tabs { css }
 import ../playing {
-  begin, choose_day, click_beat, marks_shown, open_game, pencil, plan_worth, play, point_at_beat,
-  read_treaty, sketch, sketch_beat, wait_beats,
+  choose_day, click_beat, day_length, marks_shown, open_game, pencil, plan_worth, play,
+  point_at_beat, read_treaty, sketch, sketch_beat, wait_beats,
 }
 
 with test_tabs
-
-const first_days_beats = 29
 
 type Way = mouse | key | button
 
@@ -31,11 +29,11 @@ test "a click rubs out a missed mark, and one on an unmarked past beat changes n
   set_time_limit(120s)
   tab = open_game()
   pencil(tab, [6, 21])
-  play(tab, [], 12)
+  play(tab, [], until: 12)
   tab.press("p")
-  click_beat(tab, 9, first_days_beats)
+  click_beat(tab, 9)
   expect marks_shown(tab) == "6 21"
-  click_beat(tab, 6, first_days_beats)
+  click_beat(tab, 6)
   expect marks_shown(tab) == "21" and plan_worth(tab) == "The plan is worth +2 of 5"
   tab.click("Back")
   expect sketch_beat(tab) == 0
@@ -47,9 +45,9 @@ test "a click rubs out a used mark, and doesn't take back its yawn" {
   set_time_limit(120s)
   tab = open_game()
   pencil(tab, [6, 21])
-  play(tab, [6], 12)
+  play(tab, [6], until: 12)
   tab.press("p")
-  click_beat(tab, 6, first_days_beats)
+  click_beat(tab, 6)
   expect marks_shown(tab) == "21" and tab.is_visible("1 yawn left")
   expect tab.texts(css(".outcome")) == ["Passed with 3 arms"]
   expect plan_worth(tab) == "The plan is worth +5 of 5"
@@ -60,8 +58,8 @@ test "a click rubs out a used mark, and doesn't take back its yawn" {
 test "a click goes by the pointer, to the very edge of a beat, wherever a key puts the sketch" {
   set_time_limit(120s)
   tab = open_game()
-  beat_width = tab.bounding_box(css(".chart")).width / F64(first_days_beats)
-  for beat in 1..first_days_beats by 3 {
+  beat_width = tab.bounding_box(css(".chart")).width / F64(day_length(tab))
+  for beat in 1..day_length(tab) by 3 {
     for (x, shown) in [(0.1, "{beat}"), (beat_width - 0.1, "")] {
       tab.point_at(css(".chart"), beat_width * F64(beat) + x, 30.0)
       tab.pointer_down()
@@ -82,7 +80,7 @@ test "a press that's let go off the chart changes no mark" {
     (99.0, -9.0),
     (99.0, chart.height + 9.0),
   ] {
-    point_at_beat(tab, 14, first_days_beats)
+    point_at_beat(tab, 14)
     tab.pointer_down()
     tab.point_at(css(".chart"), x, y)
     tab.pointer_up()
@@ -148,14 +146,14 @@ test "a refusal says why, until the sketch moves or the marks change" {
 
 test "marks are made in a recess, but not while the clock runs or after the adjournment" {
   tab = open_game()
-  play(tab, [], 2)
+  play(tab, [], until: 2)
   tab.press("y")
   expect marks_shown(tab) == "" and tab.is_disabled("Pencil in")
   tab.press("p")
   pencil(tab, [2])
   tab.press("p")
   expect marks_shown(tab) == "2" and tab.is_disabled("Rub out all")
-  wait_beats(28)
+  wait_beats(day_length(tab) - 1)
   tab.press("escape")
   tab.press("y")
   expect tab.is_visible("Play again") and marks_shown(tab) == "2"
@@ -164,8 +162,7 @@ test "marks are made in a recess, but not while the clock runs or after the adjo
 test "a mark never yawns for the clerk" {
   tab = open_game()
   pencil(tab, [6, 21])
-  begin(tab)
-  wait_beats(29)
+  play(tab, [])
   expect tab.is_visible("Nothing was agreed. Nobody noticed.")
   tab.press("escape")
   expect marks_shown(tab, kind: ".missed") == "6 21" and tab.is_visible("2 yawns left")
@@ -176,7 +173,7 @@ test "each day's marks outlast a restart, another day and a reload, and leave th
   tab = open_game(after: [(1, [6, 21])])
   treaty = read_treaty(tab)
   pencil(tab, [4, 20])
-  play(tab, [4], 5)
+  play(tab, [4], until: 5)
   tab.press("r")
   choose_day(tab, 1)
   pencil(tab, [6])

@@ -59,7 +59,7 @@ test "in every beat, the hall and the agenda show what the rules say" with test_
 test "the clerk yawns for one beat, recovers for one, and is then as usual" with test_tabs {
   // Dozania lowers his newspaper in beat 12.
   tab = open_game(day: 5)
-  play(tab, [], 11)
+  play(tab, [], until: 11)
   tab.click("Yawn")
   expect tab.count(css(".clerk .gape")) == 1 and tab.count(css(".clerk.recovering")) == 0
   wait_beats(1)

@@ -1,16 +1,15 @@
 import test_tabs { BrowserTab, css }
-import ../playing { open_game, play, read_treaty, settle, wait_beats }
+import ../playing { choose_day, open_game, play, read_treaty, settle, wait_beats }
 
 with test_tabs
 
 test "a finished day is remembered, and a worse attempt doesn't replace it" {
   tab = open_game()
-  play(tab, [6], 29)
+  play(tab, [6])
   tab.reload()
   expect tab.is_visible("Late Arrivals")
-  tab.click("Days")
-  tab.click("Play day 1, Opening Remarks")
-  play(tab, [], 29)
+  choose_day(tab, 1)
+  play(tab, [])
   expect tab.is_visible("The treaty keeps your better attempt, worth +3.")
   tab.press("escape")
   tab.click("Days")
@@ -20,7 +19,7 @@ test "a finished day is remembered, and a worse attempt doesn't replace it" {
 
 test "opening a paper stops the clock" {
   tab = open_game()
-  play(tab, [], 8)
+  play(tab, [], until: 8)
   tab.click("Days")
   wait_beats(5)
   tab.click("Close")
@@ -33,8 +32,8 @@ test "opening a paper stops the clock" {
 
 test "two tabs that play at once keep the better result" {
   (first, second) = (open_game(), open_game())
-  play(first, [6, 21], 23)
-  play(second, [6], 29)
+  play(first, [6, 21], until: 23)
+  play(second, [6])
   second.reload()
   second.click("Days")
   expect second.texts(css("td:nth-child(3)")) == ["+5 of 5", "Not yet sat"]
@@ -46,16 +45,15 @@ test "a diary that can't be read starts the conference afresh" {
 
 fn replay_second_day(tab: BrowserTab, yawns: [Int]) {
   tab.reload()
-  tab.click("Days")
-  tab.click("Play day 2, Late Arrivals")
-  play(tab, yawns, 39)
+  choose_day(tab, 2)
+  play(tab, yawns)
 }
 
 test "an equal attempt leaves the treaty as it was, and the minutes say so if it differs" {
   set_time_limit(120s)
   first: List<Text> = ["Grain shall be shared in a famine.", "Lighthouses shall be kept lit."]
   tab = open_game(day: 2)
-  play(tab, [4], 39)
+  play(tab, [4])
   expect tab.texts(css(".minutes .total")) == ["Worth +5 of a possible 7"]
 
   replay_second_day(tab, [4, 26])
@@ -83,9 +81,8 @@ test "an equal attempt leaves the treaty as it was, and the minutes say so if it
 test "a tie at nothing is kept out of the treaty too" {
   // Passing both the war's clause and the geese's is worth as much as passing nothing.
   tab = open_game(day: 2)
-  tab.click("Days")
-  tab.click("Play day 1, Opening Remarks")
-  play(tab, [4, 16], 29)
+  choose_day(tab, 1)
+  play(tab, [4, 16])
   expect tab.texts(css(".minutes .total"))
     == ["Worth 0 of a possible 5", "The treaty keeps your earlier attempt, also worth 0."]
   tab.click("Read the treaty")
@@ -94,7 +91,7 @@ test "a tie at nothing is kept out of the treaty too" {
 
 test "a day's save keeps what another tab has just saved, even before that's been heard of" {
   tab = open_game()
-  play(tab, [6], each(25, 28))
+  play(tab, [6], until: each(25, 28))
   tab.store(:local, "diary", `{"best_yawns":[[14],[4,20]]}`, is_heard: false)
   wait_beats(1)
   expect tab.stored(:local, "diary") == `{"best_yawns":[[6],[4,20]]}`
@@ -103,12 +100,12 @@ test "a day's save keeps what another tab has just saved, even before that's bee
 test "a day that couldn't be saved says so, and is saved along with the next" {
   tab = open_game()
   tab.set_storage_full(true)
-  play(tab, [6], 29)
+  play(tab, [6])
   expect tab.texts(css(".minutes [role=alert]"))
     == ["This day couldn't be saved on this device. Take the treaty home before you leave."]
   tab.set_storage_full(false)
   tab.click("On to day 2")
-  play(tab, [4], 39)
+  play(tab, [4])
   expect tab.stored(:local, "diary") == `{"best_yawns":[[6],[4]]}`
 }
 
@@ -125,7 +122,7 @@ test "in a long conference, any day so far can be chosen, and none beyond the ne
 test "a day goes into the treaty even if the diary was erased while the page was open" {
   tab = open_game(after: [(1, [6, 21]), (2, [4, 20])])
   tab.store(:local, "diary", none, is_heard: each(true, false))
-  play(tab, [4, 21], 36)
+  play(tab, [4, 21])
   tab.click("Read the treaty")
   expect tab.texts(css(".parchment h4")) == ["Day 3: Is There a Seconder?"]
   tab.reload()
@@ -135,11 +132,11 @@ test "a day goes into the treaty even if the diary was erased while the page was
 test "unsaved days stay in this tab's treaty, and don't erase another tab's save" {
   tab = open_game()
   tab.set_storage_full(true)
-  play(tab, [6, 21], 29)
+  play(tab, [6, 21])
   tab.click("On to day 2")
   tab.set_storage_full(false)
   tab.store(:local, "diary", `{"best_yawns":[[6]]}`)
-  play(tab, [4, 20], 39)
+  play(tab, [4, 20])
   expect tab.stored(:local, "diary") == `{"best_yawns":[[6]]}`
   tab.click("Read the treaty")
   expect tab.texts(css(".parchment h4")) == ["Day 1: Opening Remarks", "Day 2: Late Arrivals"]

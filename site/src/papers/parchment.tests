@@ -8,7 +8,7 @@ test "the treaty is blank until a day is over, and can then be read from its min
   tab.click("Treaty")
   expect tab.has_text(css(".blank"), "still blank")
   tab.click("Close")
-  play(tab, [14], 29)
+  play(tab, [14])
   tab.click("Read the treaty")
   expect tab.texts(css(".parchment ol li")) == ["All geese shall be made admirals."]
   expect tab.texts(css(".summary")) == ["1 article, worth −3 to the world"]

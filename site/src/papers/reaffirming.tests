@@ -39,7 +39,7 @@ fn expect_treaty(tab: BrowserTab, lines: [Text], summary: Str) {
 test "a clause that's passed again gets a note, and stays in its day's minutes" {
   set_time_limit(120s)
   tab = open_game(day: 12, after: [(10, [6, 20, 39])])
-  play(tab, [4, 19, 37], conference.day(12).length())
+  play(tab, [4, 19, 37])
   expect tab.texts(css(".minutes li span")) == [
     "Seeds shall be stored for hard times.",
     "Libraries shall be open to all, in every village.",
@@ -124,7 +124,7 @@ test "when a better attempt drops an article, it moves to the next day that has 
   set_time_limit(120s)
   tab = open_game(after: only_seeds)
   choose_day(tab, 9)
-  play(tab, [20], 48)
+  play(tab, [20])
   expect tab.texts(css(".minutes .total")) == ["Worth +6 of a possible 11"]
   lines: List<Text> = [
     "Day 9: Any Other Business",
