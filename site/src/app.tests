@@ -1,9 +1,6 @@
 import random
 import test_tabs { BrowserTab, css }
-import ./playing {
-  Screen, begin, marks_shown, open_game, plan_worth, play, revisit, settle, sketch_beat,
-  store_marks, wait_beats,
-}
+import ./playing { Screen, begin, marks_shown, open_game, plan_worth, play, revisit, settle, sketch_beat, store_marks, wait_beats }
 
 with test_tabs
 

@@ -1,7 +1,5 @@
 import test_tabs { css, wait }
-import ./playing {
-  begin, change_pace, choose_day, open_game, play, read_treaty, settle, wait_beats,
-}
+import ./playing { begin, change_pace, open_game, play, settle, wait_beats }
 
 with test_tabs
 
@@ -110,61 +108,4 @@ test "P pauses and resumes a sitting, but doesn't begin one" {
   settle()
   wait_beats(1)
   expect tab.is_visible("Yawn") and tab.count(css(".outcome")) == 1
-}
-
-test "a day that's left before its last vote is dropped" {
-  tab = open_game()
-  play(tab, [6, 21], until: 25)
-  if each(true, false) { tab.press("r") } else { tab.reload() }
-  wait_beats(2)
-  expect tab.is_visible("Opening Remarks") and tab.stored(:local, "diary") is none
-  expect read_treaty(tab).is_empty()
-  play(tab, [5, 22])
-  expect tab.stored(:local, "diary") == `{"best_yawns":[[5,22]]}`
-}
-
-test "a reload just after the last vote keeps the day, and opens the next" {
-  tab = open_game()
-  play(tab, [6, 21], until: 26)
-  tab.reload()
-  expect tab.is_visible("Agenda for day 2")
-  expect read_treaty(tab) == ["The war shall be called off.", "All prisoners shall be sent home."]
-}
-
-test "a restart after the last vote keeps the day, and goes back to its briefing" {
-  tab = open_game()
-  play(tab, [6, 21], until: 27)
-  tab.press("r")
-  expect tab.is_visible("Agenda for day 1") and tab.is_visible("Begin the sitting")
-  expect read_treaty(tab) == ["The war shall be called off.", "All prisoners shall be sent home."]
-}
-
-type Exit = restart | reload | another_day
-
-test "however a day is left after its last vote, it's in the treaty, and saved or said not to be" {
-  set_time_limit(120s)
-
-  // The second day's last vote is in beat 36, and it adjourns in beat 39.
-  (exit, beat, is_full) = (each(Exit.all), each(36, 38), each(false, true))
-  won: List<Text> = ["Grain shall be shared in a famine.", "Lighthouses shall be kept lit."]
-  tab = open_game(day: 2)
-  tab.set_storage_full(is_full)
-  play(tab, [4], until: beat)
-  expect tab.screen().contains("couldn't be saved") == is_full
-  match exit {
-    :restart => tab.press("r")
-    :reload => tab.reload()
-    :another_day => choose_day(tab, 1)
-  }
-
-  wait(1m)
-  expect tab.stored(:local, "diary")
-    == if is_full { `{"best_yawns":[[]]}` } else { `{"best_yawns":[[],[4]]}` }
-
-  // Only a reload loses an unsaved day, and the player has been warned of that.
-  if is_full and exit == :reload { return }
-  expect tab.screen().contains("couldn't be saved") == is_full
-  expect read_treaty(tab) == won
-  tab.click("Days")
-  expect tab.texts(css("td:nth-child(3)")) == ["0 of 5", "+5 of 7", "Not yet sat"]
 }

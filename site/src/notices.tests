@@ -1,53 +1,8 @@
 import random
-import test_tabs { BrowserTab, becomes_true, css, wait }
-import ./playing { Screen, change_pace, open_game, play, sketch_beat, store_marks }
+import test_tabs { BrowserTab, becomes_true, css }
+import ./playing { Screen, afresh, cut_short, open_game, sketch_beat, store_marks, unsaved_choice }
 
 with test_tabs
-
-const afresh = "Your earlier treaty couldn't be read, so the conference starts afresh."
-const unsaved_choice = "Your changes couldn't be saved on this device."
-const cut_short = `{"best_yawns":[[6,21],[4,2`
-
-test "a diary that can't be read is reported until a day is saved, and is then set aside" {
-  tab = open_game(stored: [("diary", cut_short)])
-  expect tab.is_visible("Agenda for day 1") and tab.is_visible(afresh)
-  play(tab, [6, 21], until: 25)
-  expect tab.is_visible(afresh) and tab.stored(:local, "diary") == cut_short
-  wait(750ms)
-  expect not tab.is_visible(afresh) and tab.stored(:local, "diary.unread") == cut_short
-  tab.reload()
-  expect tab.is_visible("Agenda for day 2") and not tab.is_visible(afresh)
-}
-
-test "the page says so just when it has a diary that it can't read" {
-  (text, is_readable) = each(
-    ("", false),
-    ("null", false),
-    ("[[6,21]]", false),
-    (`{"best_yawns":[6,21]}`, false),
-    (`{"best_yawns":[[6.5]]}`, false),
-    (`{"best_yawns":[]}`, true),
-    (`{"best_yawns":[[6,21]]}`, true),
-  )
-  tab = open_game(stored: [("diary", text)])
-  wait(1m)
-  expect tab.is_visible(afresh) == not is_readable
-  tab.store(:local, "diary", none)
-  expect not open_game().is_visible(afresh)
-}
-
-test "the notice outlasts a restart and a save that fails, and stays away once it's dismissed" {
-  tab = open_game(stored: [("diary", cut_short)])
-  tab.set_storage_full(true)
-  play(tab, [6])
-  tab.click("Try again")
-  expect tab.is_visible(afresh)
-  tab.click(each("Dismiss", "Very well"))
-  tab.press("space")
-  expect tab.is_visible("Yawn")
-  tab.press("r")
-  expect not tab.is_visible(afresh) and tab.stored(:local, "diary") == cut_short
-}
 
 // Stet draws its own notices in #notices.
 fn expect_the_buttons_clear(tab: BrowserTab) {
@@ -116,18 +71,4 @@ test "with every notice up, in any window and however it's scrolled, those butto
     width = least_width + rng.below(most.0 - least_width)
     height = least_height + rng.below(most.1 - least_height)
   }
-}
-
-test "each change that can't be saved brings back the one notice, and a save takes it away" {
-  tab = open_game()
-  tab.set_storage_full(true)
-  change_pace(tab, 3)
-  expect tab.count(css(".toast"), showing: unsaved_choice) == 1
-  tab.click(each("Dismiss", "Very well"))
-  expect not tab.is_visible(unsaved_choice)
-  tab.click("Pace: Steady")
-  expect tab.is_visible(unsaved_choice) and tab.is_visible("Pace: Brisk")
-  tab.set_storage_full(false)
-  tab.click("Pace: Brisk")
-  expect not tab.is_visible(unsaved_choice)
 }

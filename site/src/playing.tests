@@ -91,6 +91,19 @@ pub fn play(tab: BrowserTab, yawns: [Int], until: Int? = none) {
   }
 }
 
+// Starts the clock, and yawns when it comes to that beat.
+pub fn yawn_in(tab: BrowserTab, beat: Int) {
+  beats = beat - sketch_beat(tab)
+  tab.click(css(".the-button"))
+  settle()
+  wait_beats(beats)
+  tab.click("Yawn")
+}
+
+pub fn is_in_recess(tab: BrowserTab, beat: Int) -> Bool {
+  tab.is_visible("A short recess. Nobody move.") and sketch_beat(tab) == beat
+}
+
 // The treaty's articles. Reading them pauses a sitting.
 pub fn read_treaty(tab: BrowserTab) -> List<Text> {
   tab.click("Treaty")
@@ -149,3 +162,8 @@ pub fn click_beat(tab: BrowserTab, beat: Int) {
   tab.pointer_down()
   tab.pointer_up()
 }
+
+// The words of two notices, and a diary that brings on the first.
+pub const afresh = "Your earlier treaty couldn't be read, so the conference starts afresh."
+pub const unsaved_choice = "Your changes couldn't be saved on this device."
+pub const cut_short = `{"best_yawns":[[6,21],[4,2`

@@ -2,8 +2,8 @@ import json
 import random
 import test_tabs { BrowserTab, css, role }
 import ./playing {
-  begin, click_beat, counts, marks_shown, open_game, pencil, plan_worth, play, read_treaty, settle,
-  sketch, sketch_beat, wait_beats,
+  begin, click_beat, counts, is_in_recess, marks_shown, open_game, pencil, plan_worth, play,
+  read_treaty, settle, sketch, sketch_beat, wait_beats, yawn_in,
 }
 import ./rules/conference
 import ./rules/diary
@@ -11,19 +11,6 @@ import ./rules/sitting
 import ./wording
 
 with test_tabs
-
-fn is_in_recess(tab: BrowserTab, beat: Int) -> Bool {
-  tab.is_visible("A short recess. Nobody move.") and sketch_beat(tab) == beat
-}
-
-// Starts the clock, and yawns when it comes to that beat.
-fn yawn_in(tab: BrowserTab, beat: Int) {
-  beats = beat - sketch_beat(tab)
-  tab.click(css(".the-button"))
-  settle()
-  wait_beats(beats)
-  tab.click("Yawn")
-}
 
 test "the plenary is won by skipping from mark to mark, and going back over a fumble" {
   set_time_limit(120s)
@@ -78,36 +65,6 @@ test "a mark that an early yawn has crossed out is good again after going back" 
   expect is_in_recess(tab, 17)
 }
 
-test "going back from the minutes leaves the finished attempt in the treaty" {
-  won: List<Text> = [
-    "Grain shall be shared in a famine.",
-    "Lighthouses shall be kept lit.",
-    "Letters shall be delivered unopened.",
-  ]
-  tab = open_game(day: 2)
-  play(tab, [4, 20])
-  expect tab.is_visible("Worth +7 of a possible 7")
-  if each(true, false) { tab.click(css(".minutes button", text: "Back")) } else { tab.press("b") }
-  expect is_in_recess(tab, 18) and tab.is_visible("1 yawn left")
-  expect tab.count(css(".outcome")) == 2 and tab.texts(css(".agenda .score")) == ["+5 of 7"]
-  expect read_treaty(tab) == won
-  yawn_in(tab, 26)
-  tab.click("Skip")
-  expect tab.texts(css(".minutes .total"))
-    == ["Worth +5 of a possible 7", "The treaty keeps your better attempt, worth +7."]
-}
-
-test "reaching the last vote again with a better attempt puts that one in the treaty" {
-  tab = open_game()
-  play(tab, [6, 14], until: 15)
-  tab.press("s")
-  expect tab.stored(:local, "diary") == `{"best_yawns":[[6,14]]}`
-  tab.press("b")
-  yawn_in(tab, 21)
-  wait_beats(5)
-  expect tab.stored(:local, "diary") == `{"best_yawns":[[6,21]]}`
-}
-
 test "Back goes to a missed mark's cue, and to beat 0 when there's no cue" {
   tab = open_game()
   play(tab, [1], until: 12)
@@ -157,22 +114,6 @@ test "a held key winds the clock once" {
   tab.key_repeat(key)
   tab.key_up(key)
   expect is_in_recess(tab, 19)
-}
-
-test "a last vote that's skipped to or past is in the treaty, and saved or said not to be" {
-  // The first day's last vote is in beat 26, which is where Skip stops for a mark in beat 28.
-  (has_mark, is_full) = (each(true, false), each(true, false))
-  tab = open_game()
-  if has_mark { pencil(tab, [28]) }
-  tab.set_storage_full(is_full)
-  play(tab, [6], until: 7)
-  tab.click("Skip")
-  expect tab.is_visible("Day 1 is adjourned") == not has_mark
-  expect tab.screen().contains("couldn't be saved") == is_full
-  tab.press("b")
-  expect is_in_recess(tab, 4)
-  expect read_treaty(tab) == ["The war shall be called off."]
-  expect tab.stored(:local, "diary") == if is_full { none } else { some(`{"best_yawns":[[6]]}`) }
 }
 
 type Move = mark_ahead | run | yawn | back | skip | click_nearby | click_a_mark

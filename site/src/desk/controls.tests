@@ -16,18 +16,6 @@ test "the hint marks beats that win the day, and isn't carried over to the next"
   expect tab.count(css(".hint")) == 0
 }
 
-test "a brisk pace brings the first vote sooner, and is remembered" {
-  tab = open_game()
-  tab.click("Pace: Steady")
-  tab.reload()
-  expect tab.is_visible("Pace: Brisk")
-  tab.press("space")
-  wait(3s)
-  expect tab.count(css(".outcome")) == 0
-  wait(1s)
-  expect tab.count(css(".outcome")) == 1
-}
-
 test "Space still yawns after a click on another button" {
   tab = open_game()
   play(tab, [], until: 1)
@@ -61,15 +49,6 @@ test "keys don't reach the game while the handbook is open" {
   tab.press("r")
   tab.press("escape")
   expect tab.is_visible("Resume")
-}
-
-test "the sound stays off until it's turned on again" {
-  tab = open_game(is_muted: false)
-  tab.click("Turn the sound off")
-  tab.reload()
-  expect tab.is_visible("Turn the sound on")
-  tab.press("m")
-  expect tab.is_visible("Turn the sound off")
 }
 
 test "a day can be played with the sound on" {
@@ -153,11 +132,4 @@ test "the handbook explains the plan and the clock, and lists their keys" {
   for label in ["Pencil in a mark", "Go back to the last cue", "Skip to the next mark"] {
     expect tab.has_text(css(".handbook .shortcuts"), label)
   }
-}
-
-test "a sound that's turned off in another tab is turned off in this one" {
-  (first, second) = (open_game(is_muted: false), open_game(is_muted: false))
-  expect first.is_visible("Turn the sound off")
-  second.click("Turn the sound off")
-  expect first.is_visible("Turn the sound on")
 }

@@ -1,7 +1,5 @@
 import test_tabs { BrowserTab, css, role, wait }
-import ../playing {
-  choose_day, counts, marks_shown, open_game, pencil, plan_worth, play, sketch, wait_beats,
-}
+import ../playing { choose_day, counts, marks_shown, open_game, pencil, plan_worth, play, sketch, wait_beats }
 import ../rules/conference
 import ../rules/sitting
 

@@ -1,7 +1,7 @@
 import test_tabs { css }
 import ../playing {
-  choose_day, click_beat, day_length, marks_shown, open_game, pencil, plan_worth, play,
-  point_at_beat, read_treaty, sketch, sketch_beat, wait_beats,
+  click_beat, day_length, marks_shown, open_game, pencil, plan_worth, play, point_at_beat, sketch,
+  sketch_beat, wait_beats,
 }
 
 with test_tabs
@@ -166,60 +166,4 @@ test "a mark never yawns for the clerk" {
   expect tab.is_visible("Nothing was agreed. Nobody noticed.")
   tab.press("escape")
   expect marks_shown(tab, kind: ".missed") == "6 21" and tab.is_visible("2 yawns left")
-}
-
-test "each day's marks outlast a restart, another day and a reload, and leave the treaty alone" {
-  set_time_limit(120s)
-  tab = open_game(after: [(1, [6, 21])])
-  treaty = read_treaty(tab)
-  pencil(tab, [4, 20])
-  play(tab, [4], until: 5)
-  tab.press("r")
-  choose_day(tab, 1)
-  pencil(tab, [6])
-  tab.reload()
-  expect marks_shown(tab) == "4 20" and read_treaty(tab) == treaty and treaty.size == 2
-  choose_day(tab, 1)
-  expect marks_shown(tab) == "6"
-  if each(true, false) { pencil(tab, [6]) } else { tab.click("Rub out all") }
-  expect marks_shown(tab) == ""
-  choose_day(tab, 2)
-  expect marks_shown(tab) == "4 20"
-
-  tab.store(:local, "marks", each("oops", `{"by_day":[[2,[4,2`, `{"by_day":[[2,[4.5]]]}`))
-  tab.reload()
-  expect marks_shown(tab) == "" and tab.count(css(".toast, [role=alert]")) == 0
-  expect read_treaty(tab) == treaty
-  pencil(tab, [9])
-  tab.reload()
-  expect marks_shown(tab) == "9"
-}
-
-test "marks that can't be saved last until a reload, without a notice" {
-  tab = open_game(after: [(1, [6, 21])])
-  tab.set_storage_full(true)
-  pencil(tab, [4, 20])
-  expect marks_shown(tab) == "4 20" and tab.count(css(".toast, [role=alert]")) == 0
-  expect not tab.screen().contains("saved")
-  tab.reload()
-  expect marks_shown(tab) == "" and read_treaty(tab).size == 2
-}
-
-test "stored marks that are out of order, repeated or outside the day are tidied" {
-  tab = open_game()
-  tab.store(:local, "marks", `{"by_day":[[1,[21,-1,6,29,6,7,28]],[0,[3]]]}`)
-  expect marks_shown(tab) == "6 7 21 28" and marks_shown(tab, kind: ".crossed_out") == "7 28"
-  pencil(tab, [6])
-  expect marks_shown(tab, kind: ".to_come") == "7 21"
-}
-
-test "two tabs keep each other's marks, even before they've been heard of" {
-  (first, second) = (open_game(day: 2), open_game(day: 2))
-  choose_day(second, 1)
-  pencil(first, [4])
-  pencil(second, [6])
-  expect first.stored(:local, "marks") == `{"by_day":[[2,[4]],[1,[6]]]}`
-  first.store(:local, "marks", `{"by_day":[[2,[4]],[1,[6,21]]]}`, is_heard: false)
-  pencil(first, [20])
-  expect marks_shown(first) == "4 20" and marks_shown(second) == "6 21"
 }

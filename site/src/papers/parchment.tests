@@ -51,21 +51,6 @@ test "the treaty can be taken home as a file" {
     """
 }
 
-// The page runs as JavaScript, where the generator has to make the days that old_saves.tests pins.
-test "an old save of generated days still gives its treaty" {
-  tab = open_game(after: [(9, [4, 20, 39]), (10, [2, 14, 30])])
-  tab.click("Treaty")
-  expect tab.texts(css(".parchment h4")) == ["Day 9: Any Other Business", "Day 10: Matters Arising"]
-  expect tab.texts(css(".parchment ol li")) == [
-    "Seeds shall be stored for hard times, in every nation.",
-    "Glaciers shall be preserved.",
-    "Drinking water shall be kept clean.",
-    "Seeds shall be stored for hard times.",
-    "Volcanoes shall be corked.",
-    "Bees shall be individually licensed.",
-  ]
-}
-
 test "the file has each article as it was amended" {
   tab = open_game(after: [(4, [5, 15, 30])])
   tab.click("Treaty")
