@@ -2,10 +2,7 @@
 // Without a page, rules/diary.tests checks which attempt is kept, and rules/old_saves.tests that a
 // save's treaty never changes. The random runs in winding.tests read the diary after every move.
 import test_tabs { BrowserTab, css, wait }
-import ./playing {
-  afresh, change_pace, choose_day, cut_short, is_in_recess, marks_shown, open_game, pencil, play,
-  read_treaty, unsaved_choice, wait_beats, yawn_in,
-}
+import ./playing { afresh, change_pace, choose_day, cut_short, is_in_recess, marks_shown, open_game, pencil, play, read_treaty, unsaved_choice, wait_beats, yawn_in }
 
 with test_tabs
 

@@ -1,10 +1,7 @@
 import json
 import random
 import test_tabs { BrowserTab, css, role }
-import ./playing {
-  begin, click_beat, counts, is_in_recess, marks_shown, open_game, pencil, plan_worth, play,
-  read_treaty, settle, sketch, sketch_beat, wait_beats, yawn_in,
-}
+import ./playing { begin, click_beat, counts, is_in_recess, marks_shown, open_game, pencil, plan_worth, play, read_treaty, settle, sketch, sketch_beat, wait_beats, yawn_in }
 import ./rules/conference
 import ./rules/diary
 import ./rules/sitting
@@ -118,7 +115,8 @@ test "a held key winds the clock once" {
 
 type Move = mark_ahead | run | yawn | back | skip | click_nearby | click_a_mark
 
-// The ticket's words, on bare numbers. The page is in recess between moves.
+// README.md's rules for the plan and the clock, on bare numbers. The page is in recess between
+// moves.
 data Model { now: Int = 0, yawns: List<Int> = [], marks: List<Int> = [], best: Int? = none }
 
 fn Model.plan(self, allowance: Int) -> List<Int> {

@@ -167,3 +167,22 @@ test "a mark never yawns for the clerk" {
   tab.press("escape")
   expect marks_shown(tab, kind: ".missed") == "6 21" and tab.is_visible("2 yawns left")
 }
+
+test "the plenary's plan can be pencilled in by taps alone, upright or sideways" {
+  set_time_limit(120s)
+  (width, height) = each((390, 800), (844, 390))
+  tab = open_game(day: 8, screen: :phone(width, height))
+  for (beat, column) in [(4, 1), (21, 3), (45, 6)] {
+    before = marks_shown(tab)
+    tab.tap(css(".vote .item-number", text: "{column}"))
+    expect marks_shown(tab) == before
+    steps = beat - sketch_beat(tab)
+    for _ in 0..steps.abs() {
+      tab.tap(if steps > 0 { "Sketch a beat later" } else { "Sketch a beat earlier" })
+    }
+
+    tab.tap("Pencil in")
+  }
+
+  expect marks_shown(tab) == "4 21 45" and plan_worth(tab) == "The plan is worth +16 of 16"
+}

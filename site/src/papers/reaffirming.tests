@@ -232,7 +232,8 @@ test "the handbook explains the note" {
   expect tab.has_text(css(".handbook"), "gets a note such as “(Reaffirmed on day 12.)”")
 }
 
-// The treaty by the ticket's words, from what each day passed. It shares no code with the page's.
+// Each article stands under the earliest day that passed it, with a note of the later ones. This
+// model shares no code with the page's treaty.
 fn model_treaty(passed: [List<Text>]) -> List<Text> {
   all_days = List.filled_by(passed.size, at => at + 1)
   var lines = List<Text>(), number = 0

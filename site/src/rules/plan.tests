@@ -37,7 +37,8 @@ test "want of a yawn is the first reason to refuse a mark" {
   expect two.refusal(14) == :no_yawns_left and two.refusal(22) == :no_yawns_left
 }
 
-// The ticket's words, with no sitting played.
+// The plan is the released yawns, and then each mark from the present beat on that the clerk could
+// use. This works it out on bare numbers, with no sitting played.
 fn planned_beats(released: [Int], marks: [Int], now: Int, allowance: Int) -> List<Int> {
   var beats: List<Int> = released
   for mark in marks.sorted() {
