@@ -49,6 +49,41 @@ fn shows_with_the_button(tab: BrowserTab, selector: Str, size: (Int, Int)) -> Bo
     and not tab.bounding_box(css(selector)).overlaps(tab.bounding_box(css(".the-button")))
 }
 
+// ---- The three layouts
+
+type Layout = wide | one_column | sideways
+
+test "each layout begins and ends at its own size of window" {
+  set_time_limit(120s)
+  (width, height, layout) = each(
+    (896, 700, Layout.one_column),
+    (800, 513, :one_column),
+    (897, 700, :wide),
+    (1000, 513, :wide),
+    (1000, 512, :sideways),
+    (800, 512, :sideways),
+  )
+  tab = open_game(day: 8, screen: :desktop(width, height))
+  (hall, notes) = (tab.bounding_box(css(".hall")), tab.bounding_box(css(".notes")))
+  (agenda, button) = (tab.bounding_box(css(".agenda")), tab.bounding_box(css(".the-button")))
+  is_agenda_below = agenda.y >= notes.y + notes.height and agenda.x == notes.x
+  expect is_agenda_below == (layout != :wide)
+  match layout {
+    :wide => {
+      expect agenda.x >= hall.x + hall.width and agenda.y == hall.y
+      expect button.x == agenda.x and button.y >= agenda.y + agenda.height
+    }
+    :one_column => {
+      dock = tab.bounding_box(css(".dock"))
+      expect dock.y + dock.height == F64(height) and dock.overlaps(button)
+      tab.scroll_by(css(".hall"), 0.0, 2000.0)
+      expect tab.bounding_box(css(".hall")).y < hall.y
+      expect tab.bounding_box(css(".the-button")) == button
+    }
+    :sideways => expect button.x >= hall.x + hall.width and button.y == hall.y
+  }
+}
+
 // ---- A first visit
 
 fn expect_a_good_first_visit(tab: BrowserTab, size: (Int, Int)) {

@@ -2,7 +2,10 @@
 // Without a page, rules/diary.tests checks which attempt is kept, and rules/old_saves.tests that a
 // save's treaty never changes. The random runs in winding.tests read the diary after every move.
 import test_tabs { BrowserTab, css, wait }
-import ./playing { afresh, change_pace, choose_day, cut_short, is_in_recess, marks_shown, open_game, pencil, play, read_treaty, unsaved_choice, wait_beats, yawn_in }
+import ./playing {
+  afresh, change_pace, choose_day, cut_short, is_in_recess, marks_shown, open_game, pencil, play,
+  read_treaty, unsaved_choice, wait_beats, yawn_in,
+}
 
 with test_tabs
 
@@ -391,6 +394,15 @@ test "each change that can't be saved brings back the one notice, and a save tak
   tab.set_storage_full(false)
   tab.click("Pace: Brisk")
   expect not tab.is_visible(unsaved_choice)
+}
+
+test "choices that can't be read are forgotten without a notice, and new ones are saved" {
+  tab = open_game(day: 2, stored: [("preferences", "oops")])
+  expect tab.is_visible("Agenda for day 2") and tab.count(css(".toast, [role=alert]")) == 0
+  expect tab.is_visible("Pace: Steady") and tab.is_visible("Turn the sound off")
+  change_pace(tab, 2)
+  tab.reload()
+  expect tab.is_visible("Pace: Stately")
 }
 
 // ---- Pencil marks

@@ -41,3 +41,8 @@ test "an amendment names its own day's failed item, and leaves an earlier day's 
   tab.click("How to play")
   expect tab.has_text(css(".handbook"), "An amendment belongs to the item on its own day's agenda.")
 }
+
+test "only the first day has advice under its agenda" {
+  day = each(1, 2, 3, 5)
+  expect open_game(day: day).is_visible("Your first day?") == (day == 1)
+}

@@ -1,5 +1,5 @@
 import test_tabs { BrowserTab, becomes_true, css, role, wait }
-import ../playing { change_pace, day_length, open_game, play, wait_beats }
+import ../playing { change_pace, day_length, open_game, play, sketch_beat, wait_beats }
 
 with test_tabs
 
@@ -132,4 +132,29 @@ test "the handbook explains the plan and the clock, and lists their keys" {
   for label in ["Pencil in a mark", "Go back to the last cue", "Skip to the next mark"] {
     expect tab.has_text(css(".handbook .shortcuts"), label)
   }
+}
+
+// A yawn that has been used is drawn as a hollow oval.
+fn expect_button(tab: BrowserTab, label: Str, is_dimmed: Bool = false, hollow: Int = 0) {
+  expect tab.is_focused(label) and tab.texts(css(".the-button")) == [Text(label)]
+  expect tab.count(css(".the-button.spent")) == if is_dimmed { 1 } else { 0 }
+  expect tab.count(css(".allowance i")) == 2 and tab.count(css(".allowance i.used")) == hollow
+}
+
+test "the big button is dimmed while the clerk can't yawn, and never loses the focus" {
+  tab = open_game()
+  play(tab, [], until: 6)
+  expect_button(tab, "Yawn")
+  tab.press("space")
+  for beat in 6..=8 {
+    expect_button(tab, "Yawn", is_dimmed: beat < 8, hollow: 1)
+    if beat == 8 { tab.press("space") }
+    wait_beats(1)
+  }
+
+  wait_beats(3)
+  expect sketch_beat(tab) == 12
+  expect_button(tab, "Yawn", is_dimmed: true, hollow: 2)
+  tab.press("p")
+  expect_button(tab, "Resume", hollow: 2)
 }

@@ -1,5 +1,8 @@
 import test_tabs { BrowserTab, css, role, wait }
-import ../playing { choose_day, counts, marks_shown, open_game, pencil, plan_worth, play, sketch, wait_beats }
+import ../playing {
+  choose_day, counts, marks_shown, open_game, pencil, plan_worth, play, sketch, store_marks,
+  wait_beats,
+}
 import ../rules/conference
 import ../rules/sitting
 
@@ -266,4 +269,51 @@ test "a plan fades the stretches that it would prevent, and so does a sketch the
   sketch(tab, 4)
   expect tab.count(css(".preempted .planned")) == 4
   expect bar(tab, "[data-nation=kipland] .sketch") == "6 for 3"
+}
+
+test "the legend explains newspapers and seconders only on the days that have them" {
+  usual: List<Text> = ["Caught it", "Arm up (thick for two)", "Immune", "Planned", "If you yawn"]
+  cases: List<(Int, List<Text>)> = [
+    (1, []),
+    (2, []),
+    (3, ["Must second"]),
+    (5, ["Reading", "Must second"]),
+  ]
+  (number, added) = each(cases)
+  expect open_game(day: number).texts(css(".legend span")) == usual + added
+}
+
+// The side of each mark on which its beat is written.
+fn sides(tab: BrowserTab) -> Text {
+  numbers = tab.bounding_boxes(css(".mark b"))
+  var found = List<Text>()
+  for at, mark in tab.bounding_boxes(css(".mark")) {
+    (number, middle) = (numbers[at], mark.x + mark.width / 2.0)
+    found.push(
+      if number.x > middle {
+        "right"
+      } else if number.x + number.width < middle {
+        "left"
+      } else {
+        "over"
+      }
+    )
+  }
+
+  found.join(" ")
+}
+
+test "a mark's beat is to its right, unless the next mark or the day's end is within three beats" {
+  set_time_limit(120s)
+  cases: List<(List<Int>, Text)> = [
+    ([6, 9], "left right"),
+    ([6, 10], "right right"),
+    ([25], "right"),
+    ([26], "left"),
+  ]
+  tab = open_game()
+  for (beats, expected) in cases {
+    store_marks(tab, 1, beats)
+    expect sides(tab) == expected
+  }
 }

@@ -1,8 +1,5 @@
 import test_tabs { css }
-import ../playing {
-  click_beat, day_length, marks_shown, open_game, pencil, plan_worth, play, point_at_beat, sketch,
-  sketch_beat, wait_beats,
-}
+import ../playing { click_beat, day_length, marks_shown, open_game, pencil, plan_worth, play, point_at_beat, sketch, sketch_beat, wait_beats }
 
 with test_tabs
 

@@ -25,3 +25,13 @@ test "in a long conference, any day so far can be chosen, and none beyond the ne
   tab.click("Play day 26, Further Remarks")
   expect tab.is_visible("Agenda for day 26")
 }
+
+test "the days can be sorted by their stars, either way, and those that tie stay in order" {
+  tab = open_game(day: 4, after: [(1, [6]), (2, [4, 20])])
+  tab.click("Days")
+  expect [1, 2, 3, 4].map(day => tab.count(css("tr:nth-child({day}) .earned"))) == [2, 3, 0, 0]
+  tab.click("Stars")
+  expect tab.texts(css("td:nth-child(1)")) == ["3", "4", "1", "2"]
+  tab.click("Stars")
+  expect tab.texts(css("td:nth-child(1)")) == ["2", "1", "3", "4"]
+}

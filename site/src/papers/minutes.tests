@@ -45,3 +45,16 @@ test "in the plenary, the absurd clause is amended into a great one" {
   ]
   expect tab.is_visible("Worth +16 of a possible 16")
 }
+
+test "a day that's less than perfect gets its own verdict and stars, and offers another try" {
+  (beat, verdict, stars, worth) = each(
+    (6, "A workable compromise", 2, "+3"),
+    (21, "A frank exchange of yawns", 1, "+2"),
+    (14, "Best not mentioned at home", 0, "−3"),
+  )
+  tab = open_game()
+  play(tab, [beat])
+  expect tab.is_visible(verdict) and tab.count(css(".earned")) == stars
+  expect tab.texts(css(".minutes .total")) == ["Worth {worth} of a possible 5"]
+  expect tab.is_focused("Try again")
+}
