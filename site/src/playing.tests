@@ -115,12 +115,12 @@ pub fn read_treaty(tab: BrowserTab) -> List<Text> {
 // Walks the sketch to each of these beats with the arrow keys, and presses Y there.
 pub fn pencil(tab: BrowserTab, beats: [Int]) {
   for beat in beats {
-    sketch(tab, beat)
+    move_sketch(tab, beat)
     tab.press("y")
   }
 }
 
-pub fn sketch(tab: BrowserTab, beat: Int) {
+pub fn move_sketch(tab: BrowserTab, beat: Int) {
   steps = beat - sketch_beat(tab)
   for _ in 0..steps.abs() {
     tab.press(if steps > 0 { "right" } else { "left" })

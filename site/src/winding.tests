@@ -1,7 +1,10 @@
 import json
 import random
 import test_tabs { BrowserTab, css, role }
-import ./playing { begin, click_beat, counts, is_in_recess, marks_shown, open_game, pencil, plan_worth, play, read_treaty, settle, sketch, sketch_beat, wait_beats, yawn_in }
+import ./playing {
+  begin, click_beat, counts, is_in_recess, marks_shown, move_sketch, open_game, pencil, plan_worth,
+  play, read_treaty, settle, sketch_beat, wait_beats, yawn_in,
+}
 import ./rules/conference
 import ./rules/diary
 import ./rules/sitting
@@ -75,7 +78,7 @@ test "Back goes to a missed mark's cue, and to beat 0 when there's no cue" {
   expect marks_shown(tab, kind: ".missed") == "6" and not tab.is_visible("As planned")
   tab.click("Back")
   expect is_in_recess(tab, 4) and plan_worth(tab) == "The plan is worth +3 of 5"
-  sketch(tab, 9)
+  move_sketch(tab, 9)
   tab.click("Back")
   expect is_in_recess(tab, 0)
 }
@@ -144,7 +147,7 @@ fn Model.make(edit self, move: Move, beats: Int, day: sitting.Day, tab: BrowserT
     :mark_ahead => {
       beat = min(@now + beats, day.length() - 1)
       pencil(tab, [beat])
-      sketch(tab, @now)
+      move_sketch(tab, @now)
       @pencil(beat, day.allowance())
     }
     :click_nearby | :click_a_mark => {

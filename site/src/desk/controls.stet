@@ -3,7 +3,7 @@ import icons { Icon }
 import widgets/shortcuts
 import ../game { Phase }
 import ../preferences
-import ./notes
+import ./sketch
 
 pub type Command = press | pause | start_over | back | skip | later | earlier | pencil | hint | mute
 
@@ -35,9 +35,9 @@ pub fn run(command: Command) {
     :start_over => game.start_over()
     :back => game.go_back()
     :skip => game.skip()
-    :later => notes.move_sketch(1)
-    :earlier => notes.move_sketch(-1)
-    :pencil => notes.pencil_in()
+    :later => sketch.move_by(1)
+    :earlier => sketch.move_by(-1)
+    :pencil => sketch.pencil_in()
     :hint => game.toggle_hint()
     :mute => preferences.toggle_sound()
   }

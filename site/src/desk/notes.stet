@@ -2,49 +2,17 @@
 import widgets/floating
 import ../game
 import ../hall/costumes { Flag }
-import ../marks
 import ../rules/nations { Delegate, Nation }
-import ../rules/plan { Refusal, Standing }
+import ../rules/plan { Standing }
 import ../rules/room { Bout }
 import ../rules/sitting { Sitting }
 import ../rules/votes { Vote }
 import ../wording
-
-// While the clock is stopped, a later beat can be picked by a pointer or the arrow keys, and a yawn
-// is sketched there.
-var pointed: Int? = none
-
-// Why a mark couldn't go at the sketch's beat. It's said until the sketch moves or the marks
-// change.
-pub var refused: Refusal? = none
-
-// Keys, fingers and pens leave the sketch where it is, so each recess, each day and each move of
-// the clock starts afresh.
-task forget_the_sketch {
-  restart on game.phase, game.number, @now
-
-  @pointed = none
-  @refused = none
-}
+import ./sketch
 
 live day = game.today.day
-live now = game.today.room.beat
-pub live trial_beat = if game.phase == :running { @now } else { max(@now, @pointed else @now) }
-
-// How the plan would end with one more yawn, or none if it has no room for one then.
-live trial = game.plan.with_yawn_at(@trial_beat)
 
 fn percent(beats: F64) -> F64 { 100.0 * beats / F64(@day.length()) }
-
-fn point(beat: Int?) {
-  before = @trial_beat
-  @pointed = beat
-  if @trial_beat != before { @refused = none }
-}
-
-fn sketch_at(beat: Int) { point(min(beat, @day.length() - 1)) }
-
-pub fn move_sketch(beats: Int) { sketch_at(@trial_beat + beats) }
 
 // Only a mouse points without touching. A pen can hover too, but it's treated as a finger.
 fn is_mouse(event: PointerEvent) -> Bool { not event.touch and not event.pen }
@@ -64,7 +32,7 @@ fn beat_at(event: PointerEvent) -> Int? {
 
 fn point_at(event: PointerEvent) {
   @is_by_mouse = is_mouse(event)
-  if (@is_by_mouse or @is_pressed) and beat_at(event) is some(beat) { sketch_at(beat) }
+  if (@is_by_mouse or @is_pressed) and beat_at(event) is some(beat) { sketch.move_to(beat) }
 }
 
 fn press_at(event: PointerEvent) {
@@ -76,25 +44,6 @@ fn let_go_at(event: PointerEvent) {
   @is_pressed = false
   is_on_chart = 0.0 <= event.x < event.width and 0.0 <= event.y < event.height
   @clicked = if is_mouse(event) and is_on_chart { beat_at(event) } else { none }
-}
-
-pub fn pencil_in() { pencil_at(@trial_beat) }
-
-// Any mark can be rubbed out, but none is made in a beat that has gone by.
-fn pencil_at(beat: Int) {
-  if not game.can_pencil { return }
-  if game.plan.marks.has(beat) {
-    @refused = none
-    marks.rub_out(game.number, beat)
-  } else if beat >= @now {
-    @refused = game.plan.refusal(beat)
-    if @refused is none { marks.add(game.number, beat) }
-  }
-}
-
-pub fn rub_out_all() {
-  @refused = none
-  marks.rub_out_all(game.number)
 }
 
 pub view Notes() {
@@ -110,18 +59,18 @@ pub view Notes() {
       <div class="tally">"Arms / needed"</div>
       if game.has_mark_to_come { <div class="tally as-planned">"As planned"</div> }
       <div class="tally sketched">
-        if @trial_beat == @now { "If you yawn now" } else { "If you yawn there" }
+        if sketch.beat == game.today.room.beat { "If you yawn now" } else { "If you yawn there" }
       </div>
     </div>
     <div
       class="chart"
       role="presentation"
       on.pointerdown={press_at(event)}
-      on.click={if @clicked.take() is some(beat) { pencil_at(beat) }}
+      on.click={if @clicked.take() is some(beat) { sketch.pencil_at(beat) }}
       on.pointermove={point_at(event)}
       on.pointerup={let_go_at(event)}
       on.pointercancel={@is_pressed = false}
-      on.pointerleave={if @is_by_mouse { point(none) }}
+      on.pointerleave={if @is_by_mouse { sketch.return_to_now() }}
     >
       <div class="heading"><VoteColumns/></div>
       <ClerksLane/>
@@ -133,7 +82,7 @@ pub view Notes() {
         </div>
       }
       <div class="tally sketched">
-        if @trial is some(trial) { <Tallies votes={trial.votes()[game.called.size..]}/> }
+        if sketch.ending is some(ending) { <Tallies votes={ending.votes()[game.called.size..]}/> }
       </div>
       <div class="playhead" style.width="{percent(game.time)}%"></div>
     </div>
@@ -206,10 +155,10 @@ view ClerksLane() {
       for beat in game.today.room.yawns {
         <Bar class="yawn" from={beat} to={beat + 1} thickness={0.7}/>
       }
-      if @trial is not none {
-        <Bar class="sketch" from={@trial_beat} to={@trial_beat + 1} thickness={0.7}/>
+      if sketch.ending is not none {
+        <Bar class="sketch" from={sketch.beat} to={sketch.beat + 1} thickness={0.7}/>
       } else if game.can_pencil {
-        <Bar class="cursor" from={@trial_beat} to={@trial_beat + 1} thickness={1.0}/>
+        <Bar class="cursor" from={sketch.beat} to={sketch.beat + 1} thickness={1.0}/>
       }
     </svg>
     for beat in game.plan.marks { <Mark beat={beat} standing={game.plan.standing(beat)}/> }
@@ -263,7 +212,7 @@ view Lane(delegate: Delegate) {
   live nation = delegate.nation
   live expected = bouts_of(@nation, game.course)
   live planned = bouts_of(@nation, game.plan.ending)
-  live sketched = bouts_of(@nation, @trial else game.plan.ending)
+  live sketched = bouts_of(@nation, sketch.ending else game.plan.ending)
   live thickness = 0.4 * F64(@nation.arms)
 
   <div class="lane" data-nation={@nation.name}>

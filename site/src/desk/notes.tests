@@ -1,6 +1,6 @@
 import test_tabs { BrowserTab, css, role, wait }
 import ../playing {
-  choose_day, counts, marks_shown, open_game, pencil, plan_worth, play, sketch, store_marks,
+  choose_day, counts, marks_shown, move_sketch, open_game, pencil, plan_worth, play, store_marks,
   wait_beats,
 }
 import ../rules/conference
@@ -195,10 +195,10 @@ test "a held arrow key moves the sketch as far as the day's last beat, and back 
 
 test "a running clock ignores the arrow keys, and a recess or another day starts afresh" {
   tab = open_game(day: 2)
-  sketch(tab, 9)
+  move_sketch(tab, 9)
   choose_day(tab, 1)
   expect bar(tab, ".own .sketch") == "0 for 1"
-  sketch(tab, 9)
+  move_sketch(tab, 9)
   play(tab, [], until: 2)
   tab.press("right")
   expect bar(tab, ".own .sketch") == "2 for 1"
@@ -228,17 +228,17 @@ test "the notes count a plan's votes and total its worth, and sketch one more ya
   expect plan_worth(tab) == "The plan is worth +3 of 5"
   expect bar(tab, "[data-nation=san_siesta] .planned") == "11 for 5"
   for beat in [5, 6, 7] {
-    sketch(tab, beat)
+    move_sketch(tab, beat)
     expect tab.count(css(".chart .sketch")) == 0 and counts(tab, "sketched") == ""
   }
 
-  sketch(tab, 14)
+  move_sketch(tab, 14)
   expect counts(tab, "sketched") == "3/2 1/2 0/3"
     and bar(tab, "[data-nation] .sketch") == "16 for 3"
   pencil(tab, [21])
   expect counts(tab, "as-planned") == "3/2 0/2 3/3" and counts(tab, "expected") == "0/2 0/2 0/3"
   expect plan_worth(tab) == "The plan is worth +5 of 5"
-  sketch(tab, 14)
+  move_sketch(tab, 14)
   expect tab.count(css(".chart .sketch")) == 0 and tab.count(css(".chart .planned")) == 8
 }
 
@@ -266,7 +266,7 @@ test "a plan fades the stretches that it would prevent, and so does a sketch the
   choose_day(tab, 1)
   pencil(tab, [6])
   expect tab.count(css(".preempted")) == 0
-  sketch(tab, 4)
+  move_sketch(tab, 4)
   expect tab.count(css(".preempted .planned")) == 4
   expect bar(tab, "[data-nation=kipland] .sketch") == "6 for 3"
 }

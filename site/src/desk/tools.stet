@@ -3,7 +3,7 @@ import icons { Icon }
 import ../game
 import ../rules/plan { Refusal }
 import ../wording
-import ./notes
+import ./sketch
 
 table excuse(refusal: Refusal) -> Str {
   :no_yawns_left => "No yawns left to pencil in."
@@ -16,22 +16,22 @@ pub view Tools() {
   <section class="tools" aria-label="Your plan">
     <div class="pencil">
       <Nudge beats={-1} label="Sketch a beat earlier"><Icon name={icons.chevron_left}/></Nudge>
-      <span class="sketch-beat" role="img" aria-label="The sketch is in beat {notes.trial_beat}">
-        "{notes.trial_beat}"
+      <span class="sketch-beat" role="img" aria-label="The sketch is in beat {sketch.beat}">
+        "{sketch.beat}"
       </span>
       <Nudge beats={1} label="Sketch a beat later"><Icon name={icons.chevron_right}/></Nudge>
       <button
         class="small ghost"
         disabled={not game.can_pencil}
-        aria-pressed={game.can_pencil and game.plan.marks.has(notes.trial_beat)}
-        on.click={notes.pencil_in()}
+        aria-pressed={game.can_pencil and game.plan.marks.has(sketch.beat)}
+        on.click={sketch.pencil_in()}
       >
         <span class="picture"><Icon name={icons.pencil}/></span>"Pencil in"
       </button>
       <button
         class="small ghost"
         disabled={not game.can_pencil or game.plan.marks.is_empty()}
-        on.click={notes.rub_out_all()}
+        on.click={sketch.rub_out_all()}
       >
         <span class="picture"><Icon name={icons.eraser}/></span>"Rub out all"
       </button>
@@ -42,7 +42,7 @@ pub view Tools() {
           "The plan is worth {wording.signed(game.plan.ending.worth())} of {@best}"
         </b>
       }
-      if notes.refused is some(refusal) { <span class="refusal">{excuse(refusal)}</span> }
+      if sketch.refused is some(refusal) { <span class="refusal">{excuse(refusal)}</span> }
     </p>
     <div class="clock">
       <button class="small ghost" disabled={game.phase == :briefing} on.click={game.go_back()}>
@@ -61,7 +61,7 @@ view Nudge(beats: Int, label: Str, children: view()) {
     aria-label={label}
     data-tip={label}
     disabled={not game.can_pencil}
-    on.click={notes.move_sketch(beats)}
+    on.click={sketch.move_by(beats)}
   >
     children()
   </button>

@@ -1,5 +1,8 @@
 import test_tabs { css }
-import ../playing { click_beat, day_length, marks_shown, open_game, pencil, plan_worth, play, point_at_beat, sketch, sketch_beat, wait_beats }
+import ../playing {
+  click_beat, day_length, marks_shown, move_sketch, open_game, pencil, plan_worth, play,
+  point_at_beat, sketch_beat, wait_beats,
+}
 
 with test_tabs
 
@@ -13,7 +16,7 @@ test "a click on the chart, Y and the button each pencil in a mark, and rub it o
       :mouse => tab.click(css(".vote.ridiculous .item-number"))
       :key => pencil(tab, [18])
       :button => {
-        sketch(tab, 18)
+        move_sketch(tab, 18)
         tab.click("Pencil in")
       }
     }

@@ -64,41 +64,41 @@ pub fn Plan.with_yawn_at(self, beat: Int) -> Sitting? {
       and every yawn in @ending.room.yawns { yawn < beat - 1 or yawn > beat + 1 })
 
   // A mark that there's room for can be used, and never pushes another out of the plan.
-  claim if result is some(trial) {
+  claim if result is some(sketch) {
     every other: Int {
-      trial.room.yawns.has(other) == (other == beat or @ending.room.yawns.has(other))
+      sketch.room.yawns.has(other) == (other == beat or @ending.room.yawns.has(other))
     }
   }
 
   if beat < @today.room.beat or beat >= @today.day.length() { return none }
   if @refusal(beat) is not none { return none }
-  trial = @today.played_out(@marks + [beat])
-  proof adds_just_one_yawn(self, beat, trial, adjournment(@today.day))
-  trial
+  sketch = @today.played_out(@marks + [beat])
+  proof adds_just_one_yawn(self, beat, sketch, adjournment(@today.day))
+  sketch
 }
 
 // By induction on the beats, since whether a mark can be used depends only on the yawns before it.
-proof fn adds_just_one_yawn(plan: Plan, added: Int, trial: Sitting, until: Int) {
+proof fn adds_just_one_yawn(plan: Plan, added: Int, sketch: Sitting, until: Int) {
   spec planned = plan.ending.room.yawns
 
-  require is_plan_of(trial, plan.today, plan.marks + [added])
+  require is_plan_of(sketch, plan.today, plan.marks + [added])
   require plan.today.room.beat <= added < adjournment(plan.today.day)
   require planned.size < plan.today.day.solution.size
   require every yawn in planned { yawn < added - 1 or yawn > added + 1 }
 
   claim every beat: Int {
     if beat < until {
-      trial.room.yawns.has(beat) == (beat == added or planned.has(beat))
+      sketch.room.yawns.has(beat) == (beat == added or planned.has(beat))
     }
   }
 
-  claim trial.room.yawns.count(it => it < until)
+  claim sketch.room.yawns.count(it => it < until)
     == planned.count(it => it < until) + if added < until { 1 } else { 0 }
 
   if until > 0 {
-    adds_just_one_yawn(plan, added, trial, until - 1)
+    adds_just_one_yawn(plan, added, sketch, until - 1)
     count_one_more_beat(planned, until - 1)
-    count_one_more_beat(trial.room.yawns, until - 1)
+    count_one_more_beat(sketch.room.yawns, until - 1)
   }
 }
 
