@@ -75,9 +75,6 @@ h2, h3 { font-family: var(--font-heading); }
 }
 .toast { width: auto; padding-block: 0.4rem; color: var(--ink); }
 
-/* A tapped nation's habits can reach down to the big button, which still gets the tap. */
-#habits { pointer-events: none; }
-
 .flag { flex: none; width: 1.15rem; }
 
 @media (max-width: 56rem) {

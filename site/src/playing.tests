@@ -11,6 +11,8 @@ pub fn Screen.size(self) -> (Int, Int) {
   }
 }
 
+pub type Device = mouse | keyboard | finger
+
 // A day's number, and the beats of its yawns.
 pub type Attempt = (Int, List<Int>)
 

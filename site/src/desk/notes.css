@@ -58,9 +58,6 @@ rect { fill: var(--fill); stroke: var(--edge, none); vector-effect: non-scaling-
 .legend i.immunity { height: 4px; }
 .legend i.sketch { border-style: dashed; }
 
-/* A tapped nation's habits fit beside the names, so that the next one can be tapped. */
-[role="tooltip"] { max-width: min(18rem, 100vw - 7.5rem); }
-
 @media (max-width: 40rem) {
   .notes { --tallies: 2.8125rem; grid-template-columns: 5.4rem 1fr; padding: 0.4rem; font-size: 0.64rem; }
   .lane { height: 0.85rem; }

@@ -1,50 +1,18 @@
 // The clerk's notes: a chart of who stretches when, with a plan and a sketch of one more yawn.
-import widgets/floating
 import ../game
-import ../hall/costumes { Flag }
 import ../rules/nations { Delegate, Nation }
 import ../rules/plan { Standing }
 import ../rules/room { Bout }
 import ../rules/sitting { Sitting }
 import ../rules/votes { Vote }
 import ../wording
+import ./habits { Name, TappedHabits }
+import ./pointers
 import ./sketch
 
 live day = game.today.day
 
 fn percent(beats: F64) -> F64 { 100.0 * beats / F64(@day.length()) }
-
-// Only a mouse points without touching. A pen can hover too, but it's treated as a finger.
-fn is_mouse(event: PointerEvent) -> Bool { not event.touch and not event.pen }
-
-// Whether the latest pointer on the notes was a mouse. A pointer that leaves can't be asked, since
-// Chromium reports that a mouse has left whenever a pen does.
-var is_by_mouse = false
-var is_pressed = false
-
-// The beat in which a mouse was just let go. A click's own position is rounded, which can put it in
-// another beat, and not every browser's click says whether it came from a mouse.
-var clicked: Int? = none
-
-fn beat_at(event: PointerEvent) -> Int? {
-  (event.x / event.width * F64(@day.length())).floor().to_int()
-}
-
-fn point_at(event: PointerEvent) {
-  @is_by_mouse = is_mouse(event)
-  if (@is_by_mouse or @is_pressed) and beat_at(event) is some(beat) { sketch.move_to(beat) }
-}
-
-fn press_at(event: PointerEvent) {
-  @is_pressed = true
-  point_at(event)
-}
-
-fn let_go_at(event: PointerEvent) {
-  @is_pressed = false
-  is_on_chart = 0.0 <= event.x < event.width and 0.0 <= event.y < event.height
-  @clicked = if is_mouse(event) and is_on_chart { beat_at(event) } else { none }
-}
 
 pub view Notes() {
   <section
@@ -55,22 +23,19 @@ pub view Notes() {
     <div class="labels">
       <h2 class="eyebrow heading">"Your notes"</h2>
       <div class="lane own">"You"</div>
-      for delegate in @day.delegates { <Name nation={delegate.nation}/> }
+      for delegate in @day.delegates { <Name class="lane" nation={delegate.nation}/> }
       <div class="tally">"Arms / needed"</div>
       if game.has_mark_to_come { <div class="tally as-planned">"As planned"</div> }
       <div class="tally sketched">
         if sketch.beat == game.today.room.beat { "If you yawn now" } else { "If you yawn there" }
       </div>
     </div>
-    <div
+    <pointers.Timeline
       class="chart"
-      role="presentation"
-      on.pointerdown={press_at(event)}
-      on.click={if @clicked.take() is some(beat) { sketch.pencil_at(beat) }}
-      on.pointermove={point_at(event)}
-      on.pointerup={let_go_at(event)}
-      on.pointercancel={@is_pressed = false}
-      on.pointerleave={if @is_by_mouse { sketch.return_to_now() }}
+      beats={@day.length()}
+      on.point={sketch.move_to(value)}
+      on.mouse_click={sketch.pencil_at(value)}
+      on.mouse_leave={sketch.return_to_now()}
     >
       <div class="heading"><VoteColumns/></div>
       <ClerksLane/>
@@ -85,51 +50,10 @@ pub view Notes() {
         if sketch.ending is some(ending) { <Tallies votes={ending.votes()[game.called.size..]}/> }
       </div>
       <div class="playhead" style.width="{percent(game.time)}%"></div>
-    </div>
+    </pointers.Timeline>
     <Legend/>
   </section>
   <TappedHabits/>
-}
-
-fn habits(nation: Nation) -> Text {
-  "Yawns {nation.delay.with_noun("beat", "beats")} after seeing one, raises "
-    + "{wording.arms(nation.arms)} for {nation.stretch}, and is then immune for {nation.immunity}."
-}
-
-// A tooltip never shows for a finger, so a tap opens the same words until the next press or scroll.
-var tapped: Nation? = none
-
-task close_habits {
-  run while @tapped is not none
-
-  _ = await Window.wait_for_input(takes_escape: false)
-  @tapped = none
-}
-
-view Name(nation: Nation) {
-  <button
-    class="lane plain"
-    id="name-{nation.name}"
-    data-tip={habits(nation)}
-    on.pointerdown={@is_by_mouse = is_mouse(event)}
-    on.click={@tapped = nation}
-    on.pointerleave={if @is_by_mouse { @tapped = none }}
-  >
-    <Flag nation={nation}/>
-    {nation.title}
-  </button>
-}
-
-view TappedHabits() {
-  nation = @tapped else return
-
-  <floating.Panel
-    id="habits"
-    anchor={:element("#name-{nation.name}")}
-    placement={floating.Placement { side: :right, align: :center }}
-  >
-    <p role="tooltip">{habits(nation)}</p>
-  </floating.Panel>
 }
 
 view VoteColumns() {
