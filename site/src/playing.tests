@@ -148,6 +148,11 @@ pub fn change_pace(tab: BrowserTab, times: Int) {
   for _ in 0..times { tab.click(css("[aria-label^=Pace]")) }
 }
 
+// A bar's first beat and its length.
+pub fn bar(tab: BrowserTab, selector: Str) -> Text {
+  "{tab.attribute(css(selector), "x") else "?"} for {tab.attribute(css(selector), "width") else "?"}"
+}
+
 // A row of the notes' counts: "expected", "as-planned" or "sketched".
 pub fn counts(tab: BrowserTab, row: Str) -> Text { tab.texts(css(".{row} .count")).join(" ") }
 

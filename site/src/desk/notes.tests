@@ -1,17 +1,10 @@
 import test_tabs { BrowserTab, css }
 import ../playing {
-  Device, choose_day, counts, marks_shown, move_sketch, open_game, pencil, plan_worth, play,
+  bar, choose_day, counts, marks_shown, move_sketch, open_game, pencil, plan_worth, play,
   store_marks, wait_beats,
 }
-import ../rules/conference
-import ../rules/sitting
 
 with test_tabs
-
-// A bar's first beat and its length.
-fn bar(tab: BrowserTab, selector: Str) -> Text {
-  "{tab.attribute(css(selector), "x") else "?"} for {tab.attribute(css(selector), "width") else "?"}"
-}
 
 test "the sketch of a yawn comes true once it's released" {
   tab = open_game()
@@ -38,22 +31,6 @@ test "the sketch shows that a yawn would be wasted on immune delegates" {
   expect bar(tab, "[data-nation] .sketch") == "15 for 3"
 }
 
-test "pointing at a vote's column sketches a yawn in that beat, until the clock starts" {
-  tab = open_game(screen: :desktop(1366, 800))
-  tab.point_at(css(".vote.ridiculous"), 5.0, 5.0)
-  expect bar(tab, ".own .sketch") == "18 for 1" and tab.is_visible("If you yawn there")
-  tab.press("space")
-  expect bar(tab, ".own .sketch") == "0 for 1" and tab.is_visible("If you yawn now")
-}
-
-test "in a recess, pointing at a beat that has gone by sketches a yawn in this one" {
-  tab = open_game(screen: :desktop(1366, 800))
-  play(tab, [], until: 20)
-  tab.click("Pause")
-  tab.point_at(css(".vote.ridiculous"), 5.0, 5.0)
-  expect bar(tab, ".own .sketch") == "20 for 1" and tab.is_visible("If you yawn now")
-}
-
 fn style(tab: BrowserTab, selector: Str) -> Text { tab.attribute(css(selector), "style") else "" }
 
 test "a seconder is ringed in their own lane, in the middle of their vote's column" {
@@ -77,85 +54,6 @@ test "the stretches that a yawn would prevent are faded" {
   expect bar(tab, "[data-nation=lower_duvet] .preempted:nth-child(3) .stretch") == "33 for 3"
   expect tab.count(css(".expected .ridiculous.passes")) == 3
   expect tab.count(css(".sketched .ridiculous.passes")) == 0
-}
-
-test "the arrow keys sketch a yawn in a later beat" {
-  tab = open_game()
-  for key in ["right", "right", "right", "left"] { tab.press(key) }
-  expect bar(tab, ".own .sketch") == "2 for 1" and tab.is_visible("If you yawn there")
-}
-
-test "a tap on the notes sketches a yawn there, which stays once the finger has gone" {
-  tab = open_game(screen: :desktop(390, 800))
-  tab.tap(css(".vote.ridiculous"))
-  expect bar(tab, ".own .sketch") == "18 for 1" and tab.is_visible("If you yawn there")
-}
-
-test "any device can sketch any beat that's left, and gets the counts that the rules give" {
-  set_time_limit(120s)
-  device = each(Device.all)
-  opening = conference.day(1)
-  tab = open_game()
-  play(tab, [6], until: 11)
-  tab.press("p")
-  beat_width = tab.bounding_box(css(".chart")).width / F64(opening.length())
-  for beat in 12..opening.length() {
-    x = beat_width * (F64(beat) + 0.5)
-    match device {
-      :mouse => tab.point_at(css(".chart"), x, 50.0)
-      :keyboard => tab.press("right")
-      :finger => {
-        tab.finger_down(css(".chart"), x, 50.0)
-        tab.finger_up()
-      }
-    }
-
-    to_come = sitting.replay(opening, [6, beat]).votes()[1..]
-    expect bar(tab, ".own .sketch") == "{beat} for 1"
-    expect counts(tab, "sketched") == to_come.map(it => "{it.arms}/{it.item.needs}").join(" ")
-  }
-}
-
-test "a held arrow key moves the sketch as far as the day's last beat, and back to this one" {
-  tab = open_game()
-  play(tab, [], until: 20)
-  tab.press("p")
-  for (key, reached) in [("right", 28), ("left", 20)] {
-    tab.key_down(key)
-    for _ in 0..12 { tab.key_repeat(key) }
-    tab.key_up(key)
-    expect bar(tab, ".own .sketch") == "{reached} for 1"
-  }
-
-  tab.press("right")
-  expect bar(tab, ".own .sketch") == "21 for 1"
-}
-
-test "a running clock ignores the arrow keys, and a recess or another day starts afresh" {
-  tab = open_game(day: 2)
-  move_sketch(tab, 9)
-  choose_day(tab, 1)
-  expect bar(tab, ".own .sketch") == "0 for 1"
-  move_sketch(tab, 9)
-  play(tab, [], until: 2)
-  tab.press("right")
-  expect bar(tab, ".own .sketch") == "2 for 1"
-  tab.press("p")
-  expect bar(tab, ".own .sketch") == "2 for 1" and tab.is_visible("If you yawn now")
-}
-
-test "a finger drags the sketch along, and a mouse takes it away when it leaves" {
-  tab = open_game()
-  width = tab.bounding_box(css(".chart")).width
-
-  // This is clear of the nations' names, to which the browser would snap a touch.
-  tab.finger_down(css(".chart"), 50.0, 50.0)
-  tab.finger_move(css(".chart"), width + 10.0, 50.0)
-  tab.finger_up()
-  expect bar(tab, ".own .sketch") == "28 for 1"
-  tab.point_at(css(".vote.ridiculous"), 5.0, 5.0)
-  tab.hover("Hint")
-  expect bar(tab, ".own .sketch") == "0 for 1"
 }
 
 test "the notes count a plan's votes and total its worth, and sketch one more yawn on top of it" {
