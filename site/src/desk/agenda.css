@@ -20,8 +20,3 @@ aside { display: grid; gap: 0.5rem; margin: 1.5rem 1.4rem 1rem; padding: 0.9rem 
 aside h3 { font-size: 1.15rem; font-weight: 700; }
 aside b { color: var(--tone); }
 .sketch { --tone: var(--pencil); }
-
-/* Beside the hall, a long agenda scrolls, so that it can't push the button out of the window. */
-@media (width > 56rem) and (height > 32rem) {
-  .agenda { contain: size; overflow-y: auto; }
-}

@@ -28,14 +28,3 @@ kbd { border-radius: 4px; color: inherit; }
 .extras button { padding-inline: 0.45rem; }
 .extras button[aria-pressed="true"] { background: var(--paper); color: var(--ink); }
 .extras { display: flex; flex-wrap: wrap; align-items: center; justify-content: space-between; }
-
-@media screen and (width <= 56rem) and ((orientation: portrait) or (height > 32rem)) {
-  .dock { position: fixed; inset: auto 0 0; z-index: 1; align-content: start; height: var(--dock); padding: 0.5rem 0.5rem 0; background: var(--night); box-shadow: 0 -1px 0 #ffffff2e; }
-}
-
-@media (orientation: landscape) and (height <= 32rem) {
-  .controls { position: sticky; top: 0.5rem; align-self: start; }
-  .the-button { height: 35dvh; white-space: normal; }
-  .key-hint { display: none; }
-  .extras { display: grid; grid-template-columns: 1fr 1fr; }
-}

@@ -58,14 +58,11 @@ rect { fill: var(--fill); stroke: var(--edge, none); vector-effect: non-scaling-
 .legend i.immunity { height: 4px; }
 .legend i.sketch { border-style: dashed; }
 
-@media (max-width: 40rem) {
+@media (width <= 40rem) {
   .notes { --tallies: 2.8125rem; grid-template-columns: 5.4rem 1fr; padding: 0.4rem; font-size: 0.64rem; }
   .lane { height: 0.85rem; }
   .labels > * { gap: 0.2rem; }
   .eyebrow { letter-spacing: 0; }
   .vote .item-number { width: 1rem; height: 1rem; font-size: 0.65rem; }
-}
-
-@media (max-width: 40rem), (orientation: landscape) and (height <= 32rem) {
   .count { padding-inline: 0.2em; }
 }

@@ -1,4 +1,5 @@
-.tools { grid-area: tools; display: grid; grid-template: "pencil remarks clock" / auto 1fr auto; align-items: center; gap: 0 0.5rem; font-size: 0.85rem; }
+/* The remarks have a line of their own, which stays so that no button moves. */
+.tools { grid-area: tools; display: grid; grid-template: "remarks remarks" 1.1rem "pencil clock" auto / 1fr auto; align-items: center; gap: 0; margin-top: -0.25rem; font-size: 0.78rem; }
 .pencil { grid-area: pencil; display: flex; flex-wrap: wrap; align-items: center; }
 .clock { grid-area: clock; display: flex; }
 .remarks { grid-area: remarks; display: flex; flex-wrap: wrap; justify-content: center; gap: 0 0.8em; line-height: 1; white-space: nowrap; }
@@ -10,11 +11,6 @@ button:not(.icon) { padding-inline: 0.45rem; }
 .sketch-beat { width: 1.3rem; color: #c3b4ff; font-weight: 700; text-align: center; }
 .refusal { color: #ffb4ab; }
 
-/* In a narrow window the remarks have a line of their own, which stays so that no button moves. */
-@media (max-width: 62rem), (orientation: landscape) and (height <= 32rem) {
-  .tools { grid-template: "remarks remarks" 1.1rem "pencil clock" auto / 1fr auto; gap: 0; margin-top: -0.25rem; font-size: 0.78rem; }
-}
-
-@media (max-width: 30rem) {
+@media (width <= 30rem) {
   .picture { display: none; }
 }

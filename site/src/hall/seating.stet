@@ -1,6 +1,7 @@
 // Where everyone is in the picture of the hall, and the curves that join them.
 import ../rules/nations { Delegate, Person }
 
+// site/layout.css has the ratio of these, as --hall-shape.
 pub const width = 1000.0
 pub const height = 480.0
 pub const middle = width / 2.0
