@@ -8,7 +8,7 @@ test "a yawn spreads round the table, and leaves the delegates immune" {
   tab = open_game()
   begin(tab)
   tab.click("Yawn")
-  expect tab.count(css(".clerk.stretching")) == 1 and tab.count(css(".puff")) == 2
+  expect tab.count(css(".clerk.yawning")) == 1 and tab.count(css(".puff")) == 2
   expect tab.count(css(".arm.raised")) == 0
   wait_beats(2)
   expect tab.texts(css(".place-card.stretching")) == ["Kipland", "Dozania"]

@@ -7,7 +7,6 @@ import ./rules/conference { DayNumber }
 import ./rules/plan { Plan }
 import ./rules/sitting { Sitting }
 import ./sound
-import ./wording
 
 pub type Phase = briefing | running | paused | adjourned
 
@@ -153,7 +152,7 @@ fn make_noises() {
 
   if @called.last() is some(vote) and vote.item.beat == beat {
     sound.gavel()
-    if vote.is_passed and not wording.is_moot(vote, @today) {
+    if vote.is_passed and not @today.is_moot(vote) {
       sound.fanfare(vote.item.motion.phrase.worth > 0)
     }
   }

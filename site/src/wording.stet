@@ -48,13 +48,8 @@ pub fn requirement(item: Item) -> Text {
   "Needs {arms(item.needs)}, with {names(item.seconders)}"
 }
 
-// An amendment can pass when its clause didn't, and then it changes nothing.
-pub fn is_moot(vote: Vote, today: Sitting) -> Bool {
-  vote.is_passed and not today.articles().any(it => it.subject == vote.item.motion.subject)
-}
-
 pub fn outcome(vote: Vote, today: Sitting) -> Text {
-  if is_moot(vote, today) {
+  if today.is_moot(vote) {
     return "Passed with {arms(vote.arms)}, but item {clause_number(vote.item, today)} had failed"
   }
 

@@ -17,7 +17,7 @@ pub view Agenda() {
     </header>
     <ol>
       for index, item in @day.agenda {
-        <Entry index={index} item={item} vote={game.called.get(index)}/>
+        <AgendaItem index={index} item={item} vote={game.called.get(index)}/>
       }
     </ol>
     if game.number == 1 { <FirstDayAdvice/> }
@@ -41,7 +41,7 @@ view FirstDayAdvice() {
   </aside>
 }
 
-view Entry(index: Int, item: Item, vote: Vote?) {
+view AgendaItem(index: Int, item: Item, vote: Vote?) {
   motion = item.motion
 
   <li

@@ -39,7 +39,7 @@ fn description() -> Text {
 }
 
 fn clerks_pose() -> Pose {
-  if @room.yawns.has(@room.beat) { return :stretching }
+  if @room.yawns.has(@room.beat) { return :yawning }
   if game.today.is_out_of_breath() { :recovering } else { :writing }
 }
 

@@ -8,7 +8,7 @@ text { fill: var(--ink); stroke: none; font: 800 10px var(--font-sans); text-anc
 
 .torso, .head { transition: transform 250ms ease-out; }
 .stretching .torso { transform: translateY(-6px); }
-.stretching .head { transform: rotate(-9deg); }
+.stretching .head, .yawning .head { transform: rotate(-9deg); }
 .drowsy .head { animation: stifle 350ms ease-in-out infinite alternate; }
 .gape { transform-origin: 0 8px; animation: gape 350ms ease-out; }
 .prop { animation: lift 200ms ease-out; }

@@ -92,7 +92,7 @@ view Teacup() {
 
 pub table Pose | face: Mood {
   writing      | :alert
-  stretching   | :stretching
+  yawning      | :stretching
   recovering   | :immune
 }
 
@@ -108,7 +108,7 @@ pub view Clerk(pose: Pose) {
           d="M-23-3C-30-26-8-30 0-28L5-36 7-27C22-28 27-14 23-3Q16-17 8-16-10-9-19-13Z"
           fill="#6b3f26"
         />
-        if pose == :stretching { <ellipse cx="12" cy="19" rx="7" ry="9" fill="#e9b68c"/> }
+        if pose == :yawning { <ellipse cx="12" cy="19" rx="7" ry="9" fill="#e9b68c"/> }
       </g>
     </g>
     <path d="M-62-12H62L72 20H-72Z" fill="#9a6238"/>

@@ -4,36 +4,36 @@ import extra/data_table
 import ../game
 import ../progress
 import ../rules/conference { DayNumber }
-import ../rules/diary
+import ../rules/rating
 import ../wording
 import ./stars { Stars }
 
-data Entry { number: DayNumber, title: Text, result: Text, stars: Int }
-Entry is fields.Fields
+data DayRow { number: DayNumber, title: Text, result: Text, stars: Int }
+DayRow is fields.Fields
 
-fn entry(number: DayNumber) -> Entry {
+fn row_for(number: DayNumber) -> DayRow {
   day = conference.day(number)
   played = progress.best_sittings.get(number - 1)
-    else return Entry { number, title: day.title, result: "Not yet sat", stars: 0 }
+    else return DayRow { number, title: day.title, result: "Not yet sat", stars: 0 }
 
   (worth, best) = (played.worth(), day.best_worth())
-  Entry {
+  DayRow {
     number,
     title: day.title,
     result: "{wording.signed(worth)} of {best}",
-    stars: diary.stars(worth, best),
+    stars: rating.stars(worth, best),
   }
 }
 
 pub view Calendar(on.choose) {
-  live entries = List.filled_by(progress.next_day, at => entry(at + 1))
+  live rows = List.filled_by(progress.next_day, at => row_for(at + 1))
   live columns = [
     data_table.column("number", "Day"),
     data_table.column("title", "Business", sortable: false),
     data_table.column("result", "Best", sortable: false),
     data_table.column("stars", "Stars"),
   ]
-  live days = data_table.table(@entries, it => "{it.number}", @columns)
+  live days = data_table.table(@rows, it => "{it.number}", @columns)
 
   fn choose(number: DayNumber) {
     game.open_day(number)

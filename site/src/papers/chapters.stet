@@ -8,10 +8,10 @@ pub const title = "The Treaty of the Long Afternoon"
 pub const preamble = "We, the undersigned nations, being wide awake throughout, agree as follows."
 
 // An article as it's written out, with the numbers of the later days that passed it again.
-pub data Entry { text: Text, reaffirmed_on: List<Int> }
+pub data WrittenArticle { text: Text, reaffirmed_on: List<Int> }
 
 // Articles are numbered straight through the treaty, and a chapter's start at `first_number`.
-pub data Chapter { key day: Int, title: Text, first_number: Int, entries: List<Entry> }
+pub data Chapter { key day: Int, title: Text, first_number: Int, articles: List<WrittenArticle> }
 
 pub fn Chapter.heading(self) -> Text { "Day {@day}: {@title}" }
 
@@ -27,14 +27,14 @@ spec fn once_each(texts: [Text]) -> [Text] {
   if before.has(last) { before } else { before + [last] }
 }
 
-// The entry's article was first passed on this day, and its note has just the later days that
-// passed it. `agreed` has each day's articles.
-spec fn belongs_under(entry: Entry, day: Int, agreed: [List<Text>]) -> Bool {
+// The article was first passed on this day, and its note has just the later days that passed it.
+// `agreed` has each day's articles.
+spec fn belongs_under(article: WrittenArticle, day: Int, agreed: [List<Text>]) -> Bool {
   1 <= day <= agreed.size
-    and agreed[day - 1].has(entry.text)
-    and (every earlier in agreed[..day - 1] { not earlier.has(entry.text) })
-    and entry.reaffirmed_on
-      == range_list(day + 1, agreed.size + 1).filter(later => agreed[later - 1].has(entry.text))
+    and agreed[day - 1].has(article.text)
+    and (every earlier in agreed[..day - 1] { not earlier.has(article.text) })
+    and article.reaffirmed_on
+      == range_list(day + 1, agreed.size + 1).filter(later => agreed[later - 1].has(article.text))
 }
 
 // Articles are compared as they read once they're amended. To go by the bare clause would lose one
@@ -43,21 +43,22 @@ pub fn gather(sittings: [Sitting]) -> List<Chapter> {
   spec passed = sittings.map(played => played.articles().map(it => it.text()))
 
   // Nothing is said twice, and the articles are in the order that they were first passed.
-  claim result.flat_map(it => it.entries).map(it => it.text) == once_each(passed.flat_map(it => it))
+  claim result.flat_map(it => it.articles).map(it => it.text)
+    == once_each(passed.flat_map(it => it))
   claim every chapter in result {
-    every entry in chapter.entries { belongs_under(entry, chapter.day, passed) }
+    every article in chapter.articles { belongs_under(article, chapter.day, passed) }
   }
 
   claim every at in 1..result.size { result[at - 1].day < result[at].day }
   claim every at in 0..result.size {
-    result[at].first_number == 1 + result[..at].sum(it => it.entries.size)
-      and not result[at].entries.is_empty()
+    result[at].first_number == 1 + result[..at].sum(it => it.articles.size)
+      and not result[at].articles.is_empty()
   }
 
   // No day loses an article, or any of the words that it was amended to have.
   claim every played in sittings {
     every article in played.articles() {
-      result.flat_map(it => it.entries).any(it => it.text == article.text())
+      result.flat_map(it => it.articles).any(it => it.text == article.text())
     }
   }
 
@@ -65,14 +66,14 @@ pub fn gather(sittings: [Sitting]) -> List<Chapter> {
   var chapters = List<Chapter>(), written = List<Text>()
   for at, played in sittings {
     invariant written == once_each(agreed[..at].flat_map(it => it))
-    invariant written == chapters.flat_map(it => it.entries).map(it => it.text)
-    invariant written.size == chapters.sum(it => it.entries.size)
+    invariant written == chapters.flat_map(it => it.articles).map(it => it.text)
+    invariant written.size == chapters.sum(it => it.articles.size)
     invariant every chapter in chapters { chapter.day <= at }
 
     (day, first_number) = (at + 1, written.size + 1)
-    entries = write_new_articles(day, agreed, edit written)
-    if entries.is_empty() { continue }
-    chapters.push(Chapter { day, title: played.day.title, first_number, entries })
+    articles = write_new_articles(day, agreed, edit written)
+    if articles.is_empty() { continue }
+    chapters.push(Chapter { day, title: played.day.title, first_number, articles })
   }
 
   prove every texts in agreed {
@@ -87,23 +88,27 @@ pub fn gather(sittings: [Sitting]) -> List<Chapter> {
 }
 
 // Returns the day's articles that haven't been written yet, and adds them to `written`.
-fn write_new_articles(day: Int, agreed: [List<Text>], edit written: List<Text>) -> List<Entry> {
+fn write_new_articles(
+  day: Int,
+  agreed: [List<Text>],
+  edit written: List<Text>,
+) -> List<WrittenArticle> {
   proved require 1 <= day <= agreed.size
     and written == once_each(agreed[..day - 1].flat_map(it => it))
   claim written == once_each(agreed[..day].flat_map(it => it))
   claim written == old written + result.map(it => it.text)
-  claim every entry in result { belongs_under(entry, day, agreed) }
+  claim every article in result { belongs_under(article, day, agreed) }
 
-  var entries = List<Entry>()
+  var articles = List<WrittenArticle>()
   for at, text in agreed[day - 1] {
     invariant written == once_each(agreed[..day - 1].flat_map(it => it) + agreed[day - 1][..at])
 
     if written.has(text) { continue }
     written.push(text)
-    entries.push(Entry { text, reaffirmed_on: later_days_with(text, day, agreed) })
+    articles.push(WrittenArticle { text, reaffirmed_on: later_days_with(text, day, agreed) })
   }
 
-  entries
+  articles
 }
 
 fn later_days_with(text: Text, day: Int, agreed: [List<Text>]) -> List<Int> {
@@ -147,9 +152,9 @@ pub fn plain_text(sittings: [Sitting]) -> Text {
   var text = "{title}\n\n{preamble}\n"
   for chapter in gather(sittings) {
     text.add("\n{chapter.heading()}\n")
-    for at, entry in chapter.entries {
-      text.add("{chapter.first_number + at}. {entry.text}")
-      if wording.reaffirmation(entry.reaffirmed_on) is some(note) { text.add(" {note}") }
+    for at, article in chapter.articles {
+      text.add("{chapter.first_number + at}. {article.text}")
+      if wording.reaffirmation(article.reaffirmed_on) is some(note) { text.add(" {note}") }
       text.add("\n")
     }
   }

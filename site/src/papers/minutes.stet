@@ -4,7 +4,7 @@ import widgets/shortcuts
 import ../desk/controls
 import ../game
 import ../progress
-import ../rules/diary
+import ../rules/rating
 import ../wording
 import ./papers
 import ./stars { Stars }
@@ -23,7 +23,7 @@ pub view Minutes() {
   var is_open = true
   var listener = shortcuts.Listener()
   live best = game.today.day.best_worth()
-  live earned = diary.stars(game.today.worth(), @best)
+  live earned = rating.stars(game.today.worth(), @best)
   live is_perfect = @earned == 3
 
   if not @is_open { return }

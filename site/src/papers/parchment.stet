@@ -16,7 +16,7 @@ table Edition | label: Str {
 }
 
 live contents = chapters.gather(progress.best_sittings)
-live article_count = @contents.sum(it => it.entries.size)
+live article_count = @contents.sum(it => it.articles.size)
 
 fn download() {
   Files.download(File([chapters.plain_text(progress.best_sittings)], "treaty.txt"))
@@ -58,10 +58,10 @@ view FairCopy() {
     for chapter in @contents {
       <h4 class="eyebrow">{chapter.heading()}</h4>
       <ol start={chapter.first_number}>
-        for at, entry in chapter.entries key at {
+        for at, article in chapter.articles key at {
           <li>
-            {entry.text}
-            if wording.reaffirmation(entry.reaffirmed_on) is some(note) {
+            {article.text}
+            if wording.reaffirmation(article.reaffirmed_on) is some(note) {
               " " <small class="reaffirmed">{note}</small>
             }
           </li>

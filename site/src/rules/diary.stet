@@ -73,7 +73,3 @@ pub fn Diary.record(edit self, number: DayNumber, yawns: List<Int>) {
     @best_yawns[number - 1] = yawns
   }
 }
-
-pub fn stars(worth: Int, best: Int) -> Int {
-  if worth >= best { 3 } else if worth * 2 >= best { 2 } else if worth > 0 { 1 } else { 0 }
-}

@@ -12,8 +12,6 @@ test "a diary that was edited by hand still plays by the rules" (diary: Diary) {
   expect diary.sittings().all(it => it.is_over() and it.worth() <= it.day.best_worth())
 }
 
-expect [-3, 0, 1, 4, 5, 9, 10].map(worth => stars(worth, 10)) == [0, 0, 1, 1, 2, 2, 3]
-
 test "of two attempts that are worth the same, the treaty has the earlier one's words" {
   var quiet = Diary { best_yawns: [[]] }, noisy = Diary { best_yawns: [[4, 16]] }
   quiet.record(1, [4, 16])

@@ -52,7 +52,7 @@ pub fn Plan.next_mark(self) -> Int? { @marks.filter(mark => @standing(mark) == :
 // Why a new mark can't go in that beat, or none if it can.
 pub fn Plan.refusal(self, beat: Int) -> Refusal? {
   if @ending.yawns_left() == 0 { return :no_yawns_left }
-  if @ending.room.yawns.any(yawn => beat - 1 <= yawn <= beat + 1) { return :too_close }
+  if @ending.room.yawns.any(yawn => (yawn - beat).abs() < sitting.breath) { return :too_close }
   none
 }
 

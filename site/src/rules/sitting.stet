@@ -4,8 +4,8 @@ import ./room { Room }
 import ./treaty { Article, Motion }
 import ./votes { Item, Vote }
 
-// The clerk needs this many beats between yawns, so that a double click doesn't waste one.
-const breath = 2
+// The clerk's yawns are at least this many beats apart, so that a double click doesn't waste one.
+pub const breath = 2
 
 // The sitting goes on for this many beats after its last vote.
 const closing_remarks = 3
@@ -183,6 +183,11 @@ pub fn Sitting.articles(self) -> List<Article> {
 }
 
 pub fn Sitting.worth(self) -> Int { treaty.worth(@articles()) }
+
+// An amendment can pass when its clause didn't, and then it changes nothing.
+pub fn Sitting.is_moot(self, vote: Vote) -> Bool {
+  vote.is_passed and not @articles().any(it => it.subject == vote.item.motion.subject)
+}
 
 pub spec fn has_a_yawn_ready(played: Sitting, beat: Int) -> Bool {
   beat < adjournment(played.day)
