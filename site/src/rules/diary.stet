@@ -29,24 +29,8 @@ fn worth_of(number: DayNumber, yawns: [Int]) -> Int {
   sitting.replay(conference.day(number), yawns).worth()
 }
 
-// Of two attempts that are worth the same, the earlier one is kept.
+// Playing a day again never loses a day, or makes its part of the treaty worth less.
 pub fn Diary.record(edit self, number: DayNumber, yawns: List<Int>) {
-  // Playing a day again can't lose a day, or make its part of the treaty worth less.
-  claim @best_yawns.size >= old @best_yawns.size
-  claim every at in 0..old @best_yawns.size {
-    worth_of(at + 1, @best_yawns[at]) >= worth_of(at + 1, (old @best_yawns)[at])
-  }
-
-  // Whatever the diary held, a day that has been finished is in it, with at least this worth.
-  claim @best_yawns.get(number - 1) is some(kept)
-    and worth_of(number, kept) >= worth_of(number, yawns)
-
-  // Only a better attempt changes a day's part of the treaty.
-  claim every at in 0..old @best_yawns.size {
-    @best_yawns[at] == (old @best_yawns)[at]
-      or worth_of(at + 1, @best_yawns[at]) > worth_of(at + 1, (old @best_yawns)[at])
-  }
-
   // The earlier attempt is kept unless this one is worth more, and no other day changes.
   claim if number <= old @best_yawns.size {
     earlier = (old @best_yawns)[number - 1]

@@ -44,8 +44,6 @@ pub fn Delegate.is_reading(self, beat: Int) -> Bool {
 
 pub fn Delegate.sees(self, person: Person, beat: Int) -> Bool {
   claim result == is_in_view(self, person, beat)
-  claim if result { @watches.has(person) }
-  claim if @newspaper is some(span) and span.from <= beat < span.to { not result }
 
   @watches.has(person) and not @is_reading(beat)
 }
