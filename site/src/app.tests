@@ -1,8 +1,31 @@
 // The page as a whole, in ordinary play.
-import test_tabs { css }
-import ./playing { begin, open_game, play, settle, wait_beats }
+import test_tabs { becomes_true, css }
+import ./playing { begin, open_game, plan_worth, play, settle, sketch_beat, wait_beats }
 
 with test_tabs
+
+test "README.md's steps win the first day" {
+  tab = open_game(is_muted: false)
+  for presses in [6, 15] {
+    for _ in 0..presses { tab.press("right") }
+    tab.press("y")
+  }
+
+  expect plan_worth(tab) == "The plan is worth +5 of 5"
+  for (cue, beat) in [(4, 6), (19, 21)] {
+    tab.press("s")
+    expect sketch_beat(tab) == cue
+    tab.press("space")
+    expect becomes_true(10s, () => sketch_beat(tab) == beat)
+    tab.press("space")
+  }
+
+  tab.press("s")
+  expect tab.is_visible("A triumph of diplomacy")
+  tab.click("Read the treaty")
+  expect tab.texts(css(".parchment ol li"))
+    == ["The war shall be called off.", "All prisoners shall be sent home."]
+}
 
 test "a yawn spreads round the table, and leaves the delegates immune" {
   tab = open_game()

@@ -209,6 +209,15 @@ test "unsaved days stay in this tab's treaty, and don't erase another tab's save
   expect tab.stored(:local, "diary") == `{"best_yawns":[[6]]}`
   tab.click("Read the treaty")
   expect tab.texts(css(".parchment h4")) == ["Day 1: Opening Remarks", "Day 2: Late Arrivals"]
+
+  // Only a reload lets this tab save again.
+  tab.click("Close")
+  tab.click("On to day 3")
+  tab.press("s")
+  expect tab.has_text(css(".minutes"), "couldn't be saved")
+  tab.reload()
+  tab.press("s")
+  expect tab.stored(:local, "diary") == `{"best_yawns":[[6],[]]}`
 }
 
 // ---- Storage that's full
